@@ -1,0 +1,20 @@
+# Notes
+
+## Open questions
+- **Is a group partial if the triangle starts in the middle of it?** Months that start in February
+  say nothing of the group that began in January, so the whole first quarter's row is marked
+  partial. If nothing began in January, start the triangle there, with zeros.
+- **What is a coarse cell's age?** The spec keeps calendar = origin + age, so it counts calendar
+  quarters or years, and not months since each group began. What March's group did in April is at
+  age 1 of the first quarter.
+- **Can a past cell be missing?** No. The spec names only the future as unobserved, and running
+  totals couldn't be converted back exactly across a hole. A diagonal has a value for every group.
+
+## Rules that must always hold
+1. A cell's calendar period is its origin plus its age, and any two of them find the same cell.
+2. A cell that hasn't happened yet never reads as zero, or as any other number.
+3. Adding a diagonal never changes what I've already recorded, and a refused one changes nothing.
+4. With whole numbers, converting to running totals and back gives exactly what I started with.
+5. Trimming shows what was known at that date: nothing later leaks in, and nothing earlier changes.
+6. With whole numbers, coarsening keeps the grand total.
+7. A coarse cell is marked partial exactly when one of its parts is unobserved.
