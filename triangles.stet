@@ -1,10 +1,119 @@
 // A table of amounts by origin and age, which grows one calendar period at a time.
+//
+// A group's origin is the period in which it began, and its age is 0 in that period. A cell's
+// calendar period is its origin plus its age, so any two of the three find it.
 
 pub module
 
+import ./amount
+import ./failures
 import ./period
 
-pub type Quarter = period.Quarter
-
+pub trait Amount = amount.Amount
 pub type Grain = period.Grain
 pub type Period = period.Period
+pub type Quarter = period.Quarter
+pub type WrongGrain = failures.WrongGrain
+pub type BadDiagonal = failures.BadDiagonal
+
+// Whether a cell holds what happened in its own period, or all that has happened to its group so
+// far.
+pub type Form = increments | running_totals
+
+pub type Cell<T: Amount> =
+  | observed(T)
+  // Its calendar period is later than the last one that was added.
+  | future
+  // It will never have a value, since its age is negative or its origin is before the first.
+  | outside
+
+// Returns the amount of a cell that has been observed.
+pub fn Cell.value(self) -> T? {
+  if self is :observed(value) { value } else { none }
+}
+
+// Origins and calendar periods are kept as offsets from the first period, and a cell's amount is
+// diagonals[calendar][origin]. Ages aren't stored, and nor is anything about the future.
+pub type Triangle<T: Amount> {
+  pub readonly first: Period,
+  pub readonly form: Form,
+  diagonals: List<List<T>>,
+}
+  claim every calendar, diagonal in @diagonals { diagonal.size == calendar + 1 }
+  claim (@first.number + @diagonals.size) * @first.grain.months <= period.calendar_months
+
+Triangle is Equal
+
+// Makes an empty triangle, whose periods are all as long as `first`.
+pub fn Triangle.new(first: Period, form: Form) -> Triangle<T> {
+  claim result.first == first and result.form == form and result.size() == 0
+
+  Triangle { first, form, diagonals: [] }
+}
+
+// The number of diagonals, which is also the number of origins and of ages.
+pub fn Triangle.size(self) -> Size { @diagonals.size }
+
+// Returns the last calendar period that was added.
+pub fn Triangle.latest(self) -> Period? {
+  if @diagonals.is_empty() { none } else { @period_at(@size() - 1) }
+}
+
+// Records the next calendar period, with a value for each origin from the oldest to the newest. The
+// last value is for the group that began in this period. The values are in the triangle's form.
+pub fn Triangle.add_diagonal(edit self, calendar: Period, values: [T])
+    fails WrongGrain | BadDiagonal {
+  claim succeeds
+    == (calendar.grain == @first.grain
+      and calendar.number == @first.number + (old self).size()
+      and values.size == (old self).size() + 1
+      and values.all(value => value.is_valid()))
+
+  claim if fails { identical(self, old self) }
+  claim @first == old @first and @form == old @form
+  claim if succeeds { identical(@diagonals, old @diagonals + [values]) }
+
+  offset = @offset_of(calendar)
+  if offset < 0 { fail BadDiagonal.before_start(@first) }
+  if offset < @size() { fail BadDiagonal.already_added(calendar) }
+  if offset > @size() { fail BadDiagonal.skips(@period_at(@size())) }
+  if values.size != offset + 1 { fail BadDiagonal.wrong_count(offset + 1, values.size) }
+  if values.find_where(value => not value.is_valid()) is some(origin) {
+    fail BadDiagonal.not_finite(@period_at(origin))
+  }
+
+  @diagonals.push(values)
+}
+
+pub fn Triangle.at_origin_age(self, origin: Period, age: Int) -> Cell<T> fails WrongGrain {
+  @cell(@offset_of(origin), age)
+}
+
+pub fn Triangle.at_origin_calendar(self, origin: Period, calendar: Period) -> Cell<T>
+    fails WrongGrain {
+  start = @offset_of(origin)
+  @cell(start, @offset_of(calendar) - start)
+}
+
+pub fn Triangle.at_age_calendar(self, age: Int, calendar: Period) -> Cell<T> fails WrongGrain {
+  offset = @offset_of(calendar)
+  if 0 <= age <= offset { @cell(offset - age, age) } else { :outside }
+}
+
+fn Triangle.cell(self, origin: Int, age: Int) -> Cell<T> {
+  if origin < 0 or age < 0 { return :outside }
+  if age >= @size() - origin { return :future }
+  :observed(@diagonals[origin + age][origin])
+}
+
+fn Triangle.offset_of(self, given: Period) -> Int fails WrongGrain {
+  if given.grain != @first.grain {
+    fail WrongGrain { expected: @first.grain, given: given.grain }
+  }
+
+  given.number - @first.number
+}
+
+fn Triangle.period_at(self, offset: Int) -> Period {
+  Period { grain: @first.grain, number: @first.number + offset }
+}

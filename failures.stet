@@ -1,0 +1,30 @@
+// What a triangle's methods fail with.
+import ./period { Grain, Period }
+
+// A triangle was given a period of another length than its own.
+pub data WrongGrain { expected: Grain, given: Grain }
+
+pub WrongGrain is Shown {
+  fn text(self) -> Text { "expected a {@expected.name}, but got a {@given.name}" }
+}
+
+// Why a diagonal was refused.
+pub type BadDiagonal =
+  | before_start(first: Period)
+  | already_added(calendar: Period)
+  | skips(missing: Period)
+  | wrong_count(expected: Int, given: Int)
+  | not_finite(origin: Period)
+
+pub BadDiagonal is Shown {
+  fn text(self) -> Text {
+    match self {
+      :before_start(first) => "the triangle only starts in {first}"
+      :already_added(calendar) => "{calendar} has already been added"
+      :skips(missing) => "{missing} has to be added first"
+      :wrong_count(expected, given) =>
+        "expected a value for each origin ({expected}), but got {given}"
+      :not_finite(origin) => "the value for {origin} isn't a finite number"
+    }
+  }
+}

@@ -1,0 +1,46 @@
+// The package's laws, stated with the calls that a user makes. Nothing here is part of a build.
+import ./triangles { Period, Triangle }
+
+pub proof fn any_two_find_the_same_cell(
+  triangle: Triangle<Int>,
+  origin: Period,
+  age: Int,
+  calendar: Period,
+) {
+  require origin.grain == triangle.first.grain and origin.plus(age) == calendar
+
+  claim triangle.at_origin_age(origin, age) == triangle.at_origin_calendar(origin, calendar)
+  claim triangle.at_origin_age(origin, age) == triangle.at_age_calendar(age, calendar)
+}
+
+pub proof fn only_the_past_has_values(triangle: Triangle<Int>, origin: Period, age: Int) {
+  require origin.grain == triangle.first.grain
+
+  spec cell = triangle.at_origin_age(origin, age)
+  spec is_inside = origin.number >= triangle.first.number and age >= 0
+  spec is_past = triangle.latest() is some(latest) and origin.number + age <= latest.number
+
+  claim (cell is :outside) == not is_inside
+  claim (cell is :future) == (is_inside and not is_past)
+  claim (cell.value() is not none) == (is_inside and is_past)
+}
+
+// The new period reads as it was given, and every other cell reads as it did.
+pub fn adding_changes_one_diagonal(
+  edit triangle: Triangle<Int>,
+  added: Period,
+  values: [Int],
+  origin: Period,
+  calendar: Period,
+) -> Bool {
+  claim if succeeds { result }
+
+  before = triangle.at_origin_calendar(origin, calendar)
+  triangle.add_diagonal(added, values)
+  after = triangle.at_origin_calendar(origin, calendar)
+  if calendar == added and before is not :outside {
+    before is :future and after.value() == values[origin.number - triangle.first.number]
+  } else {
+    after == before
+  }
+}

@@ -1,0 +1,21 @@
+import triangles { Amount, Form, Period, Triangle }
+
+pub fn period(text: Str) -> Period { Period.parse(text) else panic("{text} is a period") }
+
+pub fn after(start: Period, count: Int) -> Period {
+  start.plus(count) else panic("the tests stay inside the calendar")
+}
+
+pub fn built<T: Amount>(first: Str, form: Form, diagonals: [List<T>]) -> Triangle<T> {
+  var triangle = Triangle<T>.new(period(first), form)
+  for offset, values in diagonals { triangle.add_diagonal(after(period(first), offset), values) }
+  triangle
+}
+
+//          age 0   1   2
+// 2025-11     10   5   0
+// 2025-12     20  -7
+// 2026-01     30
+pub fn sample() -> Triangle<Int> {
+  built<Int>("2025-11", :increments, [[10], [5, 20], [0, -7, 30]])
+}
