@@ -9,6 +9,8 @@ import ./amount
 import ./failures
 import ./period
 
+part printing
+
 pub trait Amount = amount.Amount
 pub type Grain = period.Grain
 pub type Period = period.Period
@@ -31,6 +33,12 @@ pub type Cell<T: Amount> =
 pub fn Cell.value(self) -> T? {
   if self is :observed(value) { value } else { none }
 }
+
+// A cell of a row, a column or a diagonal, and where it is.
+pub data Entry<T: Amount> { origin: Period, age: Int, cell: Cell<T> }
+
+// Returns the origin plus the age, which is none only if that's outside the years 0 to 9999.
+pub fn Entry.calendar(self) -> Period? { @origin.plus(@age) }
 
 // Origins and calendar periods are kept as offsets from the first period, and a cell's amount is
 // diagonals[calendar][origin]. Ages aren't stored, and nor is anything about the future.
@@ -57,6 +65,11 @@ pub fn Triangle.size(self) -> Size { @diagonals.size }
 // Returns the last calendar period that was added.
 pub fn Triangle.latest(self) -> Period? {
   if @diagonals.is_empty() { none } else { @period_at(@size() - 1) }
+}
+
+// Returns the origins, oldest first. They're also the calendar periods that have been added.
+pub fn Triangle.origins(self) -> List<Period> {
+  List.filled_by(@size(), offset => @period_at(offset))
 }
 
 // Records the next calendar period, with a value for each origin from the oldest to the newest. The
@@ -98,6 +111,59 @@ pub fn Triangle.at_origin_calendar(self, origin: Period, calendar: Period) -> Ce
 pub fn Triangle.at_age_calendar(self, age: Int, calendar: Period) -> Cell<T> fails WrongGrain {
   offset = @offset_of(calendar)
   if 0 <= age <= offset { @cell(offset - age, age) } else { :outside }
+}
+
+// Follows one group, with an entry for each age in 0..size(), including those still in its future.
+pub fn Triangle.row(self, origin: Period) -> List<Entry<T>> fails WrongGrain {
+  claim fails == (origin.grain != @first.grain)
+  claim if succeeds { result.size == @size() and @holds(result) }
+  claim if succeeds {
+    every age, entry in result { entry.origin == origin and entry.age == age }
+  }
+
+  offset = @offset_of(origin)
+  List.filled_by(@size(), age => Entry { origin, age, cell: @cell(offset, age) })
+}
+
+// Compares the groups at one age, with an entry for each origin, including those that are too
+// young.
+pub fn Triangle.column(self, age: Int) -> List<Entry<T>> {
+  claim result.size == @size() and @holds(result)
+  claim every at, entry in result {
+    entry.origin.number == @first.number + at and entry.age == age
+  }
+
+  List.filled_by(@size(), origin => @entry(origin, age))
+}
+
+// Reads one calendar period, with an entry for each of the triangle's origins that isn't later than
+// it. They're in the order that add_diagonal takes.
+pub fn Triangle.diagonal(self, calendar: Period) -> List<Entry<T>> fails WrongGrain {
+  claim fails == (calendar.grain != @first.grain)
+  claim if succeeds {
+    result.size == max(0, min(@size(), calendar.number - @first.number + 1)) and @holds(result)
+  }
+
+  claim if succeeds {
+    every at, entry in result {
+      entry.origin.number == @first.number + at and entry.calendar() == calendar
+    }
+  }
+
+  offset = @offset_of(calendar)
+  if offset < 0 { return [] }
+  List.filled_by(min(offset + 1, @size()), origin => @entry(origin, offset - origin))
+}
+
+// Whether each entry has the cell that's at its origin and age.
+pub spec fn Triangle.holds(self, entries: [Entry<T>]) -> Bool {
+  every entry in entries {
+    @at_origin_age(entry.origin, entry.age) returns cell and identical(entry.cell, cell)
+  }
+}
+
+fn Triangle.entry(self, origin: Int, age: Int) -> Entry<T> {
+  Entry { origin: @period_at(origin), age, cell: @cell(origin, age) }
 }
 
 fn Triangle.cell(self, origin: Int, age: Int) -> Cell<T> {
