@@ -1,18 +1,58 @@
 // The kinds of number that a triangle can hold: Int, any Decimal, and F64.
 
 pub trait Amount: Plain + Equal + Shown {
+  // Whether an amount is a whole number of units, so that adding never rounds. Claims about sums
+  // are only made of such types, and count in those units.
+  const is_exact: Bool
+  spec exact_units(self) -> Int
+
   // Whether this is a number at all. A float's NaN or infinity would spoil every later total.
   is_valid(self) -> Bool uses nothing
+
+  zero() -> Self uses nothing
+    claim if Self.is_exact { result.exact_units() == 0 }
+
+  // These two return none if the answer is too large for the type.
+  plus(self, other: Self) -> Self? uses nothing
+    claim if Self.is_exact { is_exactly(result, @exact_units() + other.exact_units()) }
+
+  minus(self, other: Self) -> Self? uses nothing
+    claim if Self.is_exact { is_exactly(result, @exact_units() - other.exact_units()) }
+}
+
+pub spec fn fits(units: Int) -> Bool { Int.min_value() <= units <= Int.max_value() }
+
+pub spec fn is_exactly<T: Amount>(answer: T?, units: Int) -> Bool {
+  if answer is some(value) { value.exact_units() == units } else { not fits(units) }
 }
 
 Int is Amount {
+  is_exact = true
+  spec fn exact_units(self) -> Int { self }
   fn is_valid(self) -> Bool { true }
+  fn zero() -> Int { 0 }
+  fn plus(self, other: Int) -> Int? { @checked_add(other) }
+  fn minus(self, other: Int) -> Int? { @checked_sub(other) }
 }
 
 every Decimal is Amount {
+  is_exact = true
+  spec fn exact_units(self) -> Int { @units }
   fn is_valid(self) -> Bool { true }
+  fn zero() -> Self { 0 }
+  fn plus(self, other: Self) -> Self? { Self.units(try @units.checked_add(other.units)) }
+  fn minus(self, other: Self) -> Self? { Self.units(try @units.checked_sub(other.units)) }
 }
 
 F64 is Amount {
+  is_exact = false
+  spec fn exact_units(self) -> Int { 0 }  // No claim uses this.
   fn is_valid(self) -> Bool { @is_finite() }
+  fn zero() -> F64 { 0.0 }
+  fn plus(self, other: F64) -> F64? { if_finite(self + other) }
+  fn minus(self, other: F64) -> F64? { if_finite(self - other) }
+}
+
+fn if_finite(number: F64) -> F64? {
+  if number.is_finite() { number } else { none }
 }

@@ -28,3 +28,10 @@ pub BadDiagonal is Shown {
     }
   }
 }
+
+// A sum or a difference didn't fit in the type of the triangle's amounts.
+pub data Overflow {}
+
+pub Overflow is Shown {
+  fn text(self) -> Text { "an amount is too large for its type" }
+}

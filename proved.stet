@@ -44,3 +44,39 @@ pub fn adding_changes_one_diagonal(
     after == before
   }
 }
+
+// If the running totals fit, the way back can't fail.
+pub proof fn totals_and_back_is_exact(triangle: Triangle<Int>) {
+  require triangle.form is :increments
+
+  claim if triangle.to_running_totals() returns totals { totals.to_increments() == triangle }
+}
+
+pub proof fn increments_and_back_is_exact(triangle: Triangle<Int>) {
+  require triangle.form is :running_totals
+
+  claim if triangle.to_increments() returns steps { steps.to_running_totals() == triangle }
+
+  if triangle.to_increments() returns steps {
+    prove every calendar in 0..triangle.size() {
+      every origin in 0..=calendar {
+        steps.sum_through(origin, calendar) == triangle.units_at(origin, calendar)
+      }
+    } by {
+      changes_add_up(triangle, steps, origin, calendar)
+    }
+  }
+}
+
+proof fn changes_add_up(totals: Triangle<Int>, steps: Triangle<Int>, origin: Int, calendar: Int) {
+  require 0 <= origin <= calendar
+  require every at in origin..=calendar {
+    steps.units_at(origin, at) == totals.change_at(origin, at)
+  }
+
+  decreases calendar
+
+  claim steps.sum_through(origin, calendar) == totals.units_at(origin, calendar)
+
+  if calendar > origin { changes_add_up(totals, steps, origin, calendar - 1) }
+}

@@ -9,7 +9,7 @@ import ./amount
 import ./failures
 import ./period
 
-part printing
+part converting, printing
 
 pub trait Amount = amount.Amount
 pub type Grain = period.Grain
@@ -17,6 +17,7 @@ pub type Period = period.Period
 pub type Quarter = period.Quarter
 pub type WrongGrain = failures.WrongGrain
 pub type BadDiagonal = failures.BadDiagonal
+pub type Overflow = failures.Overflow
 
 // Whether a cell holds what happened in its own period, or all that has happened to its group so
 // far.
