@@ -9,7 +9,7 @@ import ./amount
 import ./failures
 import ./period
 
-part converting, printing
+part converting, printing, summing
 
 pub trait Amount = amount.Amount
 pub type Grain = period.Grain

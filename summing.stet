@@ -1,0 +1,69 @@
+// Adding up blocks of cells.
+part of triangles
+
+// Returns the total of all that has been observed. For running totals that's the sum of the latest
+// diagonal, so it's the same in either form.
+pub fn Triangle.grand_total(self) -> T fails Overflow {
+  claim if T.is_exact and succeeds { result.exact_units() == @total_units() }
+
+  whole = Span { from: 0, to: @size() }
+  @amount_in(whole, whole)
+}
+
+// The offsets in from..to.
+data Span { from: Size, to: Size } where from <= to
+
+// Returns the amount that some groups have in some calendar periods, in the triangle's own form.
+// Running totals already include the earlier periods, so only the last period's are added.
+fn Triangle.amount_in(self, origins: Span, calendars: Span) -> T fails Overflow {
+  require calendars.to <= @size()
+  claim if T.is_exact and succeeds {
+    result.exact_units() == @units_in(origins.from, origins.to, calendars.from, calendars.to)
+  }
+
+  since = if @form is :increments { calendars.from } else { max(calendars.from, calendars.to - 1) }
+  var sum = T.zero()
+  for calendar in since..calendars.to {
+    invariant if T.is_exact {
+      sum.exact_units() == @block_sum(origins.from, origins.to, since, calendar)
+    }
+
+    spec before = sum.exact_units()
+    for origin in origins.from..origins.to {
+      invariant if T.is_exact {
+        sum.exact_units() == before + @strip_sum(origins.from, origin, calendar)
+      }
+
+      if origin <= calendar {
+        sum = sum.plus(@diagonals[calendar][origin]) else fail Overflow {}
+      }
+    }
+  }
+
+  sum
+}
+
+// The exact grand total, however large it is.
+pub spec fn Triangle.total_units(self) -> Int { @units_in(0, @size(), 0, @size()) }
+
+// The exact amount of the origins in from..to, over the calendar periods in since..until.
+pub spec fn Triangle.units_in(self, from: Int, to: Int, since: Int, until: Int) -> Int {
+  match @form {
+    :increments => @block_sum(from, to, since, until)
+    :running_totals => if since < until { @strip_sum(from, to, until - 1) } else { 0 }
+  }
+}
+
+pub spec fn Triangle.block_sum(self, from: Int, to: Int, since: Int, until: Int) -> Int {
+  decreases until - since
+
+  if until <= since { return 0 }
+  @block_sum(from, to, since, until - 1) + @strip_sum(from, to, until - 1)
+}
+
+pub spec fn Triangle.strip_sum(self, from: Int, to: Int, calendar: Int) -> Int {
+  decreases to - from
+
+  if to <= from { return 0 }
+  @strip_sum(from, to - 1, calendar) + @units_at(to - 1, calendar)
+}
