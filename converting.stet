@@ -98,9 +98,12 @@ pub fn Triangle.to_increments(self) -> Triangle<T> fails Overflow {
   Triangle { ..self, form: :increments, diagonals: increments }
 }
 
-// Whether two triangles cover the same periods.
+// Whether two triangles cover the same periods, and have the same partial cells.
 pub spec fn Triangle.has_shape_of(self, other: Triangle<T>) -> Bool {
-  @first == other.first and @size() == other.size()
+  @first == other.first
+    and @size() == other.size()
+    and @missing_at_start == other.missing_at_start
+    and @missing_at_end == other.missing_at_end
 }
 
 // The exact amount at two offsets. Sums count nothing for a cell that has no value.

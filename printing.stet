@@ -7,6 +7,7 @@ pub Cell<T> is Shown {
   fn text(self) -> Text {
     match self {
       :observed(value) => "{value}"
+      :partial(value) => "*{value}"
       :future => "."
       :outside => "-"
     }

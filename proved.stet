@@ -22,7 +22,7 @@ pub proof fn only_the_past_has_values(triangle: Triangle<Int>, origin: Period, a
 
   claim (cell is :outside) == not is_inside
   claim (cell is :future) == (is_inside and not is_past)
-  claim (cell.value() is not none) == (is_inside and is_past)
+  claim (cell.value_so_far() is not none) == (is_inside and is_past)
 }
 
 // The new period reads as it was given, and every other cell reads as it did.
@@ -39,7 +39,7 @@ pub fn adding_changes_one_diagonal(
   triangle.add_diagonal(added, values)
   after = triangle.at_origin_calendar(origin, calendar)
   if calendar == added and before is not :outside {
-    before is :future and after.value() == values[origin.number - triangle.first.number]
+    before is :future and after.value_so_far() == values[origin.number - triangle.first.number]
   } else {
     after == before
   }

@@ -9,7 +9,7 @@ import ./amount
 import ./failures
 import ./period
 
-part converting, printing, summing
+part coarsening, converting, printing, summing
 
 pub trait Amount = amount.Amount
 pub type Grain = period.Grain
@@ -17,6 +17,7 @@ pub type Period = period.Period
 pub type Quarter = period.Quarter
 pub type WrongGrain = failures.WrongGrain
 pub type BadDiagonal = failures.BadDiagonal
+pub type TooFine = failures.TooFine
 pub type Overflow = failures.Overflow
 
 // Whether a cell holds what happened in its own period, or all that has happened to its group so
@@ -25,14 +26,24 @@ pub type Form = increments | running_totals
 
 pub type Cell<T: Amount> =
   | observed(T)
+  // A coarse cell with unobserved parts. The amount covers only the parts that were observed.
+  | partial(T)
   // Its calendar period is later than the last one that was added.
   | future
   // It will never have a value, since its age is negative or its origin is before the first.
   | outside
 
-// Returns the amount of a cell that has been observed.
+// Returns the amount of a cell that has been observed in full.
 pub fn Cell.value(self) -> T? {
   if self is :observed(value) { value } else { none }
+}
+
+// Returns the amount of a cell that has been observed in full or in part.
+pub fn Cell.value_so_far(self) -> T? {
+  match self {
+    :observed(value) | :partial(value) => value
+    :future | :outside => none
+  }
 }
 
 // A cell of a row, a column or a diagonal, and where it is.
@@ -47,7 +58,15 @@ pub type Triangle<T: Amount> {
   pub readonly first: Period,
   pub readonly form: Form,
   diagonals: List<List<T>>,
+
+  // After coarsening, the first period may begin before the observations do, and the latest may
+  // end after them. These count the months in between.
+  missing_at_start: Int,
+  missing_at_end: Int,
 }
+  claim 0 <= @missing_at_start < @first.grain.months and 0 <= @missing_at_end < @first.grain.months
+  claim if @diagonals.size == 0 { @missing_at_end == 0 }
+  claim if @diagonals.size == 1 { @missing_at_start + @missing_at_end < @first.grain.months }
   claim every calendar, diagonal in @diagonals { diagonal.size == calendar + 1 }
   claim (@first.number + @diagonals.size) * @first.grain.months <= period.calendar_months
 
@@ -57,7 +76,7 @@ Triangle is Equal
 pub fn Triangle.new(first: Period, form: Form) -> Triangle<T> {
   claim result.first == first and result.form == form and result.size() == 0
 
-  Triangle { first, form, diagonals: [] }
+  Triangle { first, form, diagonals: [], missing_at_start: 0, missing_at_end: 0 }
 }
 
 // The number of diagonals, which is also the number of origins and of ages.
@@ -80,16 +99,20 @@ pub fn Triangle.add_diagonal(edit self, calendar: Period, values: [T])
   claim succeeds
     == (calendar.grain == @first.grain
       and calendar.number == @first.number + (old self).size()
+      and old @missing_at_end == 0
       and values.size == (old self).size() + 1
       and values.all(value => value.is_valid()))
 
   claim if fails { identical(self, old self) }
-  claim @first == old @first and @form == old @form
+  claim identical(self, Triangle { ..old self, diagonals: @diagonals })
   claim if succeeds { identical(@diagonals, old @diagonals + [values]) }
 
   offset = @offset_of(calendar)
   if offset < 0 { fail BadDiagonal.before_start(@first) }
   if offset < @size() { fail BadDiagonal.already_added(calendar) }
+
+  // The rest of that period would be left as a hole in the past.
+  if @missing_at_end > 0 { fail BadDiagonal.after_partial(@period_at(@size() - 1)) }
   if offset > @size() { fail BadDiagonal.skips(@period_at(@size())) }
   if values.size != offset + 1 { fail BadDiagonal.wrong_count(offset + 1, values.size) }
   if values.find_where(value => not value.is_valid()) is some(origin) {
@@ -170,7 +193,11 @@ fn Triangle.entry(self, origin: Int, age: Int) -> Entry<T> {
 fn Triangle.cell(self, origin: Int, age: Int) -> Cell<T> {
   if origin < 0 or age < 0 { return :outside }
   if age >= @size() - origin { return :future }
-  :observed(@diagonals[origin + age][origin])
+  calendar = origin + age
+  value = @diagonals[calendar][origin]
+  starts_late = origin == 0 and @missing_at_start > 0
+  ends_early = calendar == @size() - 1 and @missing_at_end > 0
+  if starts_late or ends_early { :partial(value) } else { :observed(value) }
 }
 
 fn Triangle.offset_of(self, given: Period) -> Int fails WrongGrain {
@@ -183,4 +210,12 @@ fn Triangle.offset_of(self, given: Period) -> Int fails WrongGrain {
 
 fn Triangle.period_at(self, offset: Int) -> Period {
   Period { grain: @first.grain, number: @first.number + offset }
+}
+
+// The observations cover the months in first_month()..end_month(), by their numbers.
+fn Triangle.first_month(self) -> Int { @first.first_month() + @missing_at_start }
+
+fn Triangle.end_month(self) -> Int {
+  if @size() == 0 { return @first_month() }
+  (@first.number + @size()) * @first.grain.months - @missing_at_end
 }

@@ -19,3 +19,8 @@ pub fn built<T: Amount>(first: Str, form: Form, diagonals: [List<T>]) -> Triangl
 pub fn sample() -> Triangle<Int> {
   built<Int>("2025-11", :increments, [[10], [5, 20], [0, -7, 30]])
 }
+
+// Every increment is 1, so a coarse cell counts its observed parts.
+pub fn ones(first: Str, size: Size) -> Triangle<Int> {
+  built<Int>(first, :increments, List.filled_by(size, offset => List.filled(offset + 1, 1)))
+}
