@@ -1,4 +1,5 @@
 // The package's laws, stated with the calls that a user makes. Nothing here is part of a build.
+import time
 import ./triangles { Period, Triangle }
 
 pub proof fn any_two_find_the_same_cell(
@@ -79,4 +80,23 @@ proof fn changes_add_up(totals: Triangle<Int>, steps: Triangle<Int>, origin: Int
   claim steps.sum_through(origin, calendar) == totals.units_at(origin, calendar)
 
   if calendar > origin { changes_add_up(totals, steps, origin, calendar - 1) }
+}
+
+// A diagonal is known once the last month that it counts has ended. That's the last month of its
+// period, unless it's partial.
+pub proof fn trimming_keeps_what_was_known(
+  triangle: Triangle<Int>,
+  date: time.Date,
+  origin: Period,
+  calendar: Period,
+) {
+  require origin.grain == triangle.first.grain and calendar.grain == triangle.first.grain
+
+  spec before = triangle.at_origin_calendar(origin, calendar)
+  spec after = triangle.as_of(date).at_origin_calendar(origin, calendar)
+  spec is_last_day = date.day == time.days_in_month(date.year, date.month)
+  spec months_ended = date.year * 12 + date.month - if is_last_day { 0 } else { 1 }
+  spec is_known = min(calendar.end_month(), triangle.end_month()) <= months_ended
+
+  claim after == if is_known or before is :outside { before } else { :future }
 }

@@ -9,7 +9,7 @@ import ./amount
 import ./failures
 import ./period
 
-part coarsening, converting, printing, summing
+part coarsening, converting, printing, summing, trimming
 
 pub trait Amount = amount.Amount
 pub type Grain = period.Grain
@@ -213,9 +213,9 @@ fn Triangle.period_at(self, offset: Int) -> Period {
 }
 
 // The observations cover the months in first_month()..end_month(), by their numbers.
-fn Triangle.first_month(self) -> Int { @first.first_month() + @missing_at_start }
+internal fn Triangle.first_month(self) -> Int { @first.first_month() + @missing_at_start }
 
-fn Triangle.end_month(self) -> Int {
+internal fn Triangle.end_month(self) -> Int {
   if @size() == 0 { return @first_month() }
   (@first.number + @size()) * @first.grain.months - @missing_at_end
 }

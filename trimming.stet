@@ -1,0 +1,28 @@
+// Trimming a triangle to an earlier date.
+part of triangles
+
+import time
+
+// Returns the triangle as it stood at the end of a day. A diagonal is kept only if all that it
+// counts had happened by then, and the others are future again. A later date changes nothing.
+pub fn Triangle.as_of(self, date: time.Date) -> Triangle<T> {
+  claim result.first == @first and result.form == @form
+  claim result.size() <= @size() and identical(result.diagonals, @diagonals[..result.size()])
+
+  month = Period.containing(date, :month)
+  end_month = if date == month.last_day() { month.end_month() } else { month.first_month() }
+  if end_month >= @end_month() { return self }
+
+  // A partial diagonal is always the latest, so it's among those that go.
+  size = max(end_month / @first.grain.months - @first.number, 0)
+  Triangle {
+    first: @first,
+    form: @form,
+    diagonals: @diagonals[..size],
+    missing_at_start: @missing_at_start,
+    missing_at_end: 0,
+  }
+}
+
+// Returns the triangle as it stood at the end of a period, which may be of any grain.
+pub fn Triangle.through(self, last: Period) -> Triangle<T> { @as_of(last.last_day()) }
