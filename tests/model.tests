@@ -1,0 +1,162 @@
+// Compares a triangle with a plain list of what happened in which month, through any series of
+// calls. The model works out each cell from the spec's words, and shares no code with the package.
+import time
+import triangles { BadDiagonal, Cell, Form, Grain, Period, TooFine, Triangle }
+
+// Months are counted from January 2000.
+data Event { origin: Int, calendar: Int, amount: Int }
+
+// The groups that began from the month `start` on have been followed in each month before `end`.
+data Model { width: Int, form: Form, start: Int, end: Int, events: List<Event> = [] }
+
+fn Model.first(self) -> Int { @start / @width }
+
+fn Model.next(self) -> Int {
+  if @end == @start { @first() } else { (@end - 1) / @width + 1 }
+}
+
+fn Model.period(self, number: Int) -> Period {
+  match @width {
+    1 => Period.month(2000 + number / 12, number % 12 + 1)
+    3 => Period.quarter(2000 + number / 4, number % 4 + 1)
+    else => Period.year(2000 + number)
+  }
+}
+
+fn Model.amount(self, origin: Int, calendar: Int) -> Int {
+  @events.sum(event => {
+    is_counted = match @form {
+      :increments => event.calendar / @width == calendar
+      :running_totals => event.calendar / @width <= calendar
+    }
+
+    if event.origin / @width == origin and is_counted { event.amount } else { 0 }
+  })
+}
+
+fn Model.cell(self, origin: Int, calendar: Int) -> Cell<Int> {
+  if origin < @first() or calendar < origin { return :outside }
+  var seen = 0, unseen = 0
+  for began in origin * @width..(origin + 1) * @width {
+    for month in max(began, calendar * @width)..(calendar + 1) * @width {
+      if began >= @start and month < @end { seen += 1 } else { unseen += 1 }
+    }
+  }
+
+  if seen == 0 { return :future }
+  amount = @amount(origin, calendar)
+  if unseen > 0 { :partial(amount) } else { :observed(amount) }
+}
+
+type Count = Int where 1 <= it <= 9
+type MonthOffset = Int where 0 <= it <= 60
+
+type Step =
+  | grow(count: Count, seed: u8)
+  | convert(Form)
+  | coarsen(Grain)
+  | trim(month: MonthOffset, is_last_day: Bool)
+
+fn grow(edit triangle: Triangle<Int>, edit model: Model, seed: Int) {
+  next = model.next()
+  if model.end > model.start and model.end % model.width != 0 {
+    values = List.filled(next - model.first() + 1, 0)
+    expect triangle.add_diagonal(model.period(next), values) fails BadDiagonal(:after_partial(_))
+    return
+  }
+
+  var values = List<Int>()
+  model.end = (next + 1) * model.width
+  for origin in model.first()..=next {
+    amount = (seed + origin * 31 + next * next) % 23 - 8
+    model.events.push(Event {
+      origin: (origin + 1) * model.width - 1,
+      calendar: model.end - 1,
+      amount,
+    })
+
+    values.push(model.amount(origin, next))
+  }
+
+  triangle.add_diagonal(model.period(next), values)
+}
+
+fn trim(edit triangle: Triangle<Int>, edit model: Model, month: Int, is_last_day: Bool) {
+  whole = time.YearMonth { year: 2000 + month / 12, month: month % 12 + 1 }
+  triangle = triangle.as_of(if is_last_day { whole.last_day() } else { whole.first_day() })
+  while model.end > model.start and model.end > month + if is_last_day { 1 } else { 0 } {
+    model.end = max(model.start, (model.next() - 1) * model.width)
+  }
+
+  end = model.end
+  model.events.retain(event => event.calendar < end)
+}
+
+fn take_step(edit triangle: Triangle<Int>, edit model: Model, step: Step) {
+  match step {
+    :grow(count, seed) => for _ in 0..count { grow(edit triangle, edit model, seed) }
+    :trim(month, is_last_day) => trim(edit triangle, edit model, month, is_last_day)
+    :convert(form) => {
+      triangle = if form is :increments {
+        triangle.to_increments()
+      } else {
+        triangle.to_running_totals()
+      }
+
+      model.form = form
+    }
+    :coarsen(grain) => {
+      width = match grain {
+        :month => 1
+        :quarter => 3
+        :year => 12
+      }
+
+      if width < model.width {
+        expect triangle.coarsened(grain) fails TooFine { .. }
+      } else {
+        triangle = triangle.coarsened(grain)
+        model.width = width
+      }
+    }
+  }
+}
+
+fn expect_same(triangle: Triangle<Int>, model: Model) {
+  expect triangle.form == model.form and triangle.size() == model.next() - model.first()
+  expect triangle.grand_total() == model.events.sum(event => event.amount)
+  for origin in model.first() - 1..=model.next() {
+    for calendar in origin - 1..=model.next() {
+      expected = model.cell(origin, calendar)
+      age = calendar - origin
+      expect triangle.at_origin_age(model.period(origin), age) == expected
+      expect triangle.at_age_calendar(age, model.period(calendar)) == expected
+      expect triangle.at_origin_calendar(model.period(origin), model.period(calendar)) == expected
+    }
+  }
+}
+
+type Start = Int where 24 <= it < 36
+type Steps = List<Step> where it.size <= 8
+
+test "a triangle agrees with the model after every step" (start: Start, form: Form, steps: Steps) {
+  var model = Model { width: 1, form, start, end: start }
+  var triangle = Triangle<Int>.new(model.period(start), form)
+  for step in steps {
+    take_step(edit triangle, edit model, step)
+    expect_same(triangle, model)
+  }
+}
+
+test "every first month and length coarsens as the model does" {
+  start = each(24..36)
+  form = each(Form.all)
+  var months = Model { width: 1, form, start, end: start }
+  var triangle = Triangle<Int>.new(months.period(start), form)
+  for _ in 0..27 {
+    grow(edit triangle, edit months, 5)
+    expect_same(triangle.coarsened(:quarter), Model { ..months, width: 3 })
+    expect_same(triangle.coarsened(:year), Model { ..months, width: 12 })
+    expect triangle.coarsened(:quarter).coarsened(:year) == triangle.coarsened(:year)
+  }
+}
