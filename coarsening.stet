@@ -12,25 +12,55 @@ pub fn Triangle.coarsened(self, grain: Grain) -> Triangle<T> fails TooFine | Ove
     result.first_month() == @first_month() and result.end_month() == @end_month()
   }
 
+  claim if T.is_exact and succeeds { result.is_summed_from(self) }
+  claim if T.is_exact and succeeds { result.total_units() == @total_units() }
+
   if grain.months < @first.grain.months { fail TooFine { grain: @first.grain, wanted: grain } }
   first = Period { grain, number: @first_month() / grain.months }
   size = if @size() == 0 { 0 } else { @end_month().ceil_div(grain.months) - first.number }
   spans = List.filled_by(size, offset => @span_of(Period { grain, number: first.number + offset }))
 
+  prove every offset, span in spans {
+    span.from == @periods_before(first, offset) and span.to == @periods_before(first, offset + 1)
+  }
+
   var diagonals = List<List<T>>()
   for calendar in 0..size {
+    invariant diagonals.size == calendar
+    invariant every done, diagonal in diagonals { diagonal.size == done + 1 }
+    invariant if T.is_exact {
+      every done in 0..calendar {
+        every origin in 0..=done {
+          diagonals[done][origin].exact_units() == @coarse_units(first, origin, done)
+        }
+      }
+    }
+
     var diagonal = List<T>()
-    for origin in 0..calendar + 1 { diagonal.push(@amount_in(spans[origin], spans[calendar])) }
+    for origin in 0..calendar + 1 {
+      invariant diagonal.size == origin
+      invariant if T.is_exact {
+        every done, value in diagonal {
+          value.exact_units() == @coarse_units(first, done, calendar)
+        }
+      }
+
+      diagonal.push(@amount_in(spans[origin], spans[calendar]))
+    }
+
     diagonals.push(diagonal)
   }
 
-  Triangle {
+  coarse = Triangle {
     first,
     form: @form,
     diagonals,
     missing_at_start: @first_month() - first.first_month(),
     missing_at_end: if size == 0 { 0 } else { (first.number + size) * grain.months - @end_month() },
   }
+
+  prove if T.is_exact { coarse.total_units() == @total_units() } by { totals_agree(self, coarse) }
+  coarse
 }
 
 // Returns the offsets of this triangle's periods that lie within a coarser one.
@@ -38,4 +68,29 @@ fn Triangle.span_of(self, coarse: Period) -> Span {
   from = coarse.first_month() / @first.grain.months - @first.number
   to = coarse.end_month() / @first.grain.months - @first.number
   Span { from: max(from, 0), to: min(to, @size()) }
+}
+
+// Whether each cell has the exact amount of its parts.
+pub spec fn Triangle.is_summed_from(self, fine: Triangle<T>) -> Bool {
+  every calendar in 0..@size() {
+    every origin in 0..=calendar {
+      @units_at(origin, calendar) == fine.coarse_units(@first, origin, calendar)
+    }
+  }
+}
+
+// The amount that lies within the coarse cell at two offsets from the coarse period `first`.
+pub spec fn Triangle.coarse_units(self, first: Period, origin: Int, calendar: Int) -> Int {
+  @units_in(
+    @periods_before(first, origin),
+    @periods_before(first, origin + 1),
+    @periods_before(first, calendar),
+    @periods_before(first, calendar + 1),
+  )
+}
+
+// How many of this triangle's periods come before the coarse one at an offset from `first`.
+pub spec fn Triangle.periods_before(self, first: Period, offset: Int) -> Int {
+  month = (first.number + offset) * first.grain.months
+  max(0, min(month / @first.grain.months - @first.number, @size()))
 }

@@ -10,6 +10,7 @@ import ./failures
 import ./period
 
 part coarsening, converting, printing, summing, trimming
+part proofs/grand_total
 
 pub trait Amount = amount.Amount
 pub type Grain = period.Grain
