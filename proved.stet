@@ -100,3 +100,74 @@ pub proof fn trimming_keeps_what_was_known(
 
   claim after == if is_known or before is :outside { before } else { :future }
 }
+
+// Whether the cell at a fine origin and calendar period is a part of the one at two coarse periods.
+spec fn is_part(
+  origin: Period,
+  calendar: Period,
+  coarse_origin: Period,
+  coarse_calendar: Period,
+) -> Bool {
+  origin.number <= calendar.number
+    and is_within(origin, coarse_origin)
+    and is_within(calendar, coarse_calendar)
+}
+
+spec fn is_within(fine: Period, coarse: Period) -> Bool {
+  coarse.first_month() <= fine.first_month() and fine.end_month() <= coarse.end_month()
+}
+
+// A coarse cell never passes for observed while one of its parts isn't, and never hides a part that
+// has a value.
+pub proof fn a_coarse_cell_is_honest_about_each_part(
+  fine: Triangle<Int>,
+  origin: Period,
+  calendar: Period,
+  coarse_origin: Period,
+  coarse_calendar: Period,
+) {
+  require origin.grain == fine.first.grain and calendar.grain == fine.first.grain
+  require coarse_origin.grain == coarse_calendar.grain
+  require is_part(origin, calendar, coarse_origin, coarse_calendar)
+
+  spec part = fine.at_origin_calendar(origin, calendar)
+
+  claim if fine.coarsened(coarse_origin.grain) returns coarse {
+    whole = coarse.at_origin_calendar(coarse_origin, coarse_calendar)
+    (whole is not :observed(_) or part is :observed(_))
+      and (part.value_so_far() is none or whole.value_so_far() is not none)
+  }
+}
+
+// A coarse cell is partial only if a part is unobserved: that of its first origin and last period.
+pub proof fn a_partial_cell_lacks_a_part(fine: Triangle<Int>, origin: Period, calendar: Period) {
+  require origin.grain == calendar.grain
+
+  claim if fine.coarsened(origin.grain) returns coarse
+      and coarse.at_origin_calendar(origin, calendar) is :partial(_) {
+    grain = fine.first.grain
+    oldest = Period { grain, number: origin.first_month() / grain.months }
+    last = Period { grain, number: (calendar.end_month() - 1) / grain.months }
+    is_part(oldest, last, origin, calendar)
+      and fine.at_origin_calendar(oldest, last) is not :observed(_)
+  }
+}
+
+// Coarsening doesn't turn the future into zeros. If a coarse cell has a value, so has its earliest
+// part that's inside the fine triangle.
+pub proof fn a_coarse_value_comes_from_a_part(
+  fine: Triangle<Int>,
+  origin: Period,
+  calendar: Period,
+) {
+  require origin.grain == calendar.grain
+
+  claim if fine.coarsened(origin.grain) returns coarse
+      and coarse.at_origin_calendar(origin, calendar).value_so_far() is not none {
+    grain = fine.first.grain
+    oldest = Period { grain, number: max(origin.first_month() / grain.months, fine.first.number) }
+    earliest = Period { grain, number: max(calendar.first_month() / grain.months, oldest.number) }
+    is_part(oldest, earliest, origin, calendar)
+      and fine.at_origin_calendar(oldest, earliest).value_so_far() is not none
+  }
+}
