@@ -7,6 +7,7 @@ part of triangles
 // first.
 pub fn Triangle.coarsened(self, grain: Grain) -> Triangle<T> fails TooFine | Overflow {
   claim (fails TooFine) == (grain.months < @first.grain.months)
+  claim if T.is_exact and @has_modest_amounts() { never (fails Overflow) }
   claim if succeeds { result.first.grain == grain and result.form == @form }
   claim if succeeds {
     result.first_month() == @first_month() and result.end_month() == @end_month()

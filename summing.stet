@@ -17,6 +17,11 @@ data Span { from: Size, to: Size } where from <= to
 // Running totals already include the earlier periods, so only the last period's are added.
 fn Triangle.amount_in(self, origins: Span, calendars: Span) -> T fails Overflow {
   require calendars.to <= @size()
+  spec is_safe = T.is_exact
+    and @has_modest_amounts()
+    and origins.to - origins.from <= 12
+    and calendars.to - calendars.from <= 12
+  claim if is_safe { succeeds }
   claim if T.is_exact and succeeds {
     result.exact_units() == @units_in(origins.from, origins.to, calendars.from, calendars.to)
   }
@@ -24,12 +29,17 @@ fn Triangle.amount_in(self, origins: Span, calendars: Span) -> T fails Overflow 
   since = if @form is :increments { calendars.from } else { max(calendars.from, calendars.to - 1) }
   var sum = T.zero()
   for calendar in since..calendars.to {
+    invariant if is_safe { is_at_most(sum.exact_units(), 12 * (calendar - since)) }
     invariant if T.is_exact {
       sum.exact_units() == @block_sum(origins.from, origins.to, since, calendar)
     }
 
     spec before = sum.exact_units()
     for origin in origins.from..origins.to {
+      invariant if is_safe {
+        is_at_most(sum.exact_units() - before, origin - origins.from)
+      }
+
       invariant if T.is_exact {
         sum.exact_units() == before + @strip_sum(origins.from, origin, calendar)
       }
@@ -41,6 +51,19 @@ fn Triangle.amount_in(self, origins: Span, calendars: Span) -> T fails Overflow 
   }
 
   sum
+}
+
+// Whether every amount is within 10^16 units of zero. A year's cell has at most 144 parts, and that
+// many of them fit in an Int.
+pub spec fn Triangle.has_modest_amounts(self) -> Bool {
+  every diagonal in @diagonals {
+    every value in diagonal { is_at_most(value.exact_units(), 1) }
+  }
+}
+
+// Whether a sum is no further from zero than `count` modest amounts can be.
+spec fn is_at_most(units: Int, count: Int) -> Bool {
+  -count * 10_000_000_000_000_000 <= units <= count * 10_000_000_000_000_000
 }
 
 // The exact grand total, however large it is.

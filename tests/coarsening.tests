@@ -82,3 +82,10 @@ test "decimals and floats coarsen too" {
   expect built<F64>("2026-Q1", :increments, [[0.5], [0.25, 5.0]]).coarsened(:year).grand_total()
     == 5.75
 }
+
+test "a year of amounts as large as 10^16 fits" {
+  amount = each(10_000_000_000_000_000, -10_000_000_000_000_000)
+  diagonals = List.filled_by(24, offset => List.filled(offset + 1, amount))
+  years = built<Int>("2025-01", :increments, diagonals).coarsened(:year)
+  expect years.at_origin_age(period("2025"), 1) == :observed(144 * amount)
+}
