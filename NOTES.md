@@ -18,3 +18,14 @@
 5. Trimming shows what was known at that date: nothing later leaks in, and nothing earlier changes.
 6. With whole numbers, coarsening keeps the grand total.
 7. A coarse cell is marked partial exactly when one of its parts is unobserved.
+
+## Other rules
+- Periods are calendar months, quarters and years. There are no weeks, terms or fiscal years.
+- Amounts may be negative, so a running total may fall.
+- To correct a diagonal, trim the triangle to the period before, and add the rest again.
+- Trimming never splits a diagonal. Quarters trimmed to 15 May end with the first quarter, so trim
+  the months and then coarsen to get a partial second one.
+- A cell with a negative age, or an origin before the first, is `:outside` and not future.
+- The grand total of an empty triangle is 0.
+- A grand total or a coarse cell fails with `Overflow` if a sum on the way to it doesn't fit, even
+  where later negative amounts would have brought it back.
