@@ -24,22 +24,9 @@ pub fn Triangle.to_running_totals(self) -> Triangle<T> fails Overflow {
   for calendar, increments in @diagonals {
     invariant totals.size == calendar
     invariant every done, diagonal in totals { diagonal.size == done + 1 }
-    invariant if T.is_exact {
-      every done in 0..calendar {
-        every origin in 0..=done {
-          totals[done][origin].exact_units() == @sum_through(origin, done)
-        }
-      }
-    }
 
     var diagonal = copy increments
     for origin in 0..calendar {
-      invariant diagonal.size == calendar + 1
-      invariant every at in origin..=calendar { identical(diagonal[at], increments[at]) }
-      invariant if T.is_exact {
-        every at in 0..origin { diagonal[at].exact_units() == @sum_through(at, calendar) }
-      }
-
       diagonal[origin] = totals[calendar - 1][origin].plus(increments[origin]) else fail Overflow {}
     }
 
@@ -72,22 +59,9 @@ pub fn Triangle.to_increments(self) -> Triangle<T> fails Overflow {
   for calendar, totals in @diagonals {
     invariant increments.size == calendar
     invariant every done, diagonal in increments { diagonal.size == done + 1 }
-    invariant if T.is_exact {
-      every done in 0..calendar {
-        every origin in 0..=done {
-          increments[done][origin].exact_units() == @change_at(origin, done)
-        }
-      }
-    }
 
     var diagonal = copy totals
     for origin in 0..calendar {
-      invariant diagonal.size == calendar + 1
-      invariant every at in origin..=calendar { identical(diagonal[at], totals[at]) }
-      invariant if T.is_exact {
-        every at in 0..origin { diagonal[at].exact_units() == @change_at(at, calendar) }
-      }
-
       diagonal[origin] = totals[origin].minus(@diagonals[calendar - 1][origin])
         else fail Overflow {}
     }

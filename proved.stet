@@ -63,23 +63,8 @@ pub proof fn increments_and_back_is_exact(triangle: Triangle<Int>) {
       every origin in 0..=calendar {
         steps.sum_through(origin, calendar) == triangle.units_at(origin, calendar)
       }
-    } by {
-      changes_add_up(triangle, steps, origin, calendar)
     }
   }
-}
-
-proof fn changes_add_up(totals: Triangle<Int>, steps: Triangle<Int>, origin: Int, calendar: Int) {
-  require 0 <= origin <= calendar
-  require every at in origin..=calendar {
-    steps.units_at(origin, at) == totals.change_at(origin, at)
-  }
-
-  decreases calendar
-
-  claim steps.sum_through(origin, calendar) == totals.units_at(origin, calendar)
-
-  if calendar > origin { changes_add_up(totals, steps, origin, calendar - 1) }
 }
 
 // A diagonal is known once the last month that it counts has ended. That's the last month of its

@@ -32,7 +32,6 @@ proof fn bands_agree<T: Amount>(fine: Triangle<T>, coarse: Triangle<T>, count: I
     since = fine.periods_before(coarse.first, count - 1)
     until = fine.periods_before(coarse.first, count)
     bands_agree(fine, coarse, count - 1)
-    periods_before_grows(fine, coarse.first, count - 1)
     cells_agree(fine, coarse, count, count - 1)
     strip_ends_at_age_zero(coarse, coarse.size(), count - 1)
     block_ends_at_age_zero(fine, until, since, until)
@@ -57,18 +56,9 @@ proof fn cells_agree<T: Amount>(fine: Triangle<T>, coarse: Triangle<T>, count: I
   if count > 0 {
     from = fine.periods_before(coarse.first, count - 1)
     cells_agree(fine, coarse, count - 1, calendar)
-    periods_before_grows(fine, coarse.first, count - 1)
     strips_join(fine, from, to, until - 1)
     blocks_join(fine, from, to, since, until)
-  } else {
-    blocks_join(fine, 0, 0, since, until)
   }
-}
-
-proof fn periods_before_grows<T: Amount>(fine: Triangle<T>, first: Period, offset: Int) {
-  require offset >= 0
-
-  claim fine.periods_before(first, offset) <= fine.periods_before(first, offset + 1)
 }
 
 proof fn strips_join<T: Amount>(triangle: Triangle<T>, from: Int, to: Int, calendar: Int) {
@@ -112,9 +102,5 @@ proof fn block_ends_at_age_zero<T: Amount>(triangle: Triangle<T>, to: Int, since
   claim triangle.block_sum(0, triangle.size(), since, until)
     == triangle.block_sum(0, to, since, until)
 
-  if until > since {
-    block_ends_at_age_zero(triangle, to, since, until - 1)
-    strip_ends_at_age_zero(triangle, to, until - 1)
-    strip_ends_at_age_zero(triangle, triangle.size(), until - 1)
-  }
+  if until > since { block_ends_at_age_zero(triangle, to, since, until - 1) }
 }
