@@ -23,7 +23,8 @@ fn main() {
   Console.print("Paid in each month (. is the future)\n{paid}\n")
   Console.print("Running totals, as they stood in March\n{totals.through(Period.month(2026, 3))}\n")
   Console.print("By quarter (* is partial)\n{quarters}\n")
-  Console.print("In all: {paid.grand_total()} by month, and {quarters.grand_total()} by quarter\n")
+  Console.print("In all: {paid.grand_total()} by month, and {quarters.grand_total()} by quarter")
+  Console.print("The totals convert back exactly: {totals.to_increments() == paid}\n")
 
   Console.print("Paid by age 3")
   for entry in totals.column(3) {
