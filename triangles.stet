@@ -104,6 +104,8 @@ pub fn Triangle.add_diagonal(edit self, calendar: Period, values: [T])
       and values.size == (old self).size() + 1
       and values.all(value => value.is_valid()))
 
+  claim (fails WrongGrain) == (calendar.grain != @first.grain)
+  claim if fails BadDiagonal(reason) { @is_true_reason(reason, calendar, values) }
   claim if fails { identical(self, old self) }
   claim identical(self, Triangle { ..old self, diagonals: @diagonals })
   claim if succeeds { identical(@diagonals, old @diagonals + [values]) }
@@ -121,6 +123,32 @@ pub fn Triangle.add_diagonal(edit self, calendar: Period, values: [T])
   }
 
   @diagonals.push(values)
+}
+
+// Whether a reason for refusing a diagonal is true, and names the period that needs attention.
+pub spec fn Triangle.is_true_reason(
+  self,
+  reason: BadDiagonal,
+  calendar: Period,
+  values: [T],
+) -> Bool {
+  next = @first.number + @size()
+  match reason {
+    :before_start(first) => first == @first and calendar.number < first.number
+    :already_added(added) => added == calendar and @first.number <= added.number < next
+    :after_partial(latest) =>
+      @latest() == latest and @end_month() < latest.end_month() and calendar.number >= next
+    :skips(missing) => @first.plus(@size()) == missing and calendar.number > next
+    :wrong_count(expected, given) =>
+      expected == @size() + 1 and given == values.size and given != expected
+    :not_finite(origin) => {
+      at = origin.number - @first.number
+      origin.grain == @first.grain
+        and 0 <= at < values.size
+        and not values[at].is_valid()
+        and every earlier in 0..at { values[earlier].is_valid() }
+    }
+  }
 }
 
 pub fn Triangle.at_origin_age(self, origin: Period, age: Int) -> Cell<T> fails WrongGrain {

@@ -61,17 +61,32 @@ fn refusal(calendar: Str, values: [Int]) -> Text {
 test "a diagonal that doesn't fit is refused, and changes nothing" {
   expect refusal("2026-02", [1, 2, 3, 4]) == "accepted"
   expect refusal("2025-10", [1]) == "the triangle only starts in 2025-11"
+  expect refusal("2025-11", [1]) == "2025-11 has already been added"
   expect refusal("2026-01", [1, 2, 3]) == "2026-01 has already been added"
   expect refusal("2026-03", [1, 2, 3, 4]) == "2026-02 has to be added first"
+  expect refusal("2027-03", [1, 2, 3, 4]) == "2026-02 has to be added first"
   expect refusal("2026-02", [1, 2, 3]) == "expected a value for each origin (4), but got 3"
   expect refusal("2026-02", [1, 2, 3, 4, 5]) == "expected a value for each origin (4), but got 5"
 }
 
 test "a float has to be finite" {
   var triangle = built<F64>("2025", :increments, [[0.5]])
-  bad = each(0.0 / 0.0, F64.infinity())
+  bad = each(0.0 / 0.0, F64.infinity(), -F64.infinity())
   expect triangle.add_diagonal(period("2026"), [1.0, bad]) fails BadDiagonal(:not_finite(_))
   expect triangle.size() == 1
+}
+
+test "the origin of the first float that isn't finite is named" {
+  var triangle = built<F64>("2024", :increments, [[0.5], [1.0, 2.0], [3.0, 4.0, 5.0]])
+  (values, origin) = each<(List<F64>, Str)>(
+    ([F64.infinity(), 1.0, 1.0, 1.0], "2024"),
+    ([1.0, 0.0 / 0.0, F64.infinity(), 1.0], "2025"),
+    ([1.0, 1.0, 1.0, 0.0 / 0.0], "2027"),
+  )
+
+  reason = BadDiagonal.not_finite(period(origin))
+  expect triangle.add_diagonal(period("2027"), values) fails BadDiagonal(given) and given == reason
+  expect "{reason}" == "the value for {origin} isn't a finite number"
 }
 
 test "a triangle can reach the end of the calendar" {

@@ -59,6 +59,16 @@ test "a diagonal can follow a whole quarter, but not a partial one" {
     == "2026-Q1 is only partly observed, so nothing can follow it"
 }
 
+test "the partial quarter is named, however far the refused one is past it" {
+  var quarters = ones("2026-01", 8).coarsened(:quarter)
+  expect quarters.add_diagonal(period(each("2026-Q4", "2027-Q2")), [9, 9, 9, 6]) fails BadDiagonal(
+    :after_partial(latest)
+  ) and latest == period("2026-Q3")
+
+  expect quarters.add_diagonal(period("2026-Q3"), [9, 9, 6]) fails BadDiagonal(:already_added(_))
+  expect quarters == ones("2026-01", 8).coarsened(:quarter)
+}
+
 test "an empty triangle stays empty" {
   expect ones("2026-02", 0).coarsened(each(Grain.all)).size() == 0
 }

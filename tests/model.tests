@@ -61,7 +61,8 @@ fn grow(edit triangle: Triangle<Int>, edit model: Model, seed: Int) {
   next = model.next()
   if model.end > model.start and model.end % model.width != 0 {
     values = List.filled(next - model.first() + 1, 0)
-    expect triangle.add_diagonal(model.period(next), values) fails BadDiagonal(:after_partial(_))
+    expect triangle.add_diagonal(model.period(next), values) fails BadDiagonal(reason)
+      and reason == :after_partial(model.period(next - 1))
     return
   }
 
