@@ -49,8 +49,26 @@ F64 is Amount {
   spec fn exact_units(self) -> Int { 0 }  // No claim uses this.
   fn is_valid(self) -> Bool { @is_finite() }
   fn zero() -> F64 { 0.0 }
-  fn plus(self, other: F64) -> F64? { if_finite(self + other) }
-  fn minus(self, other: F64) -> F64? { if_finite(self - other) }
+
+  fn plus(self, other: F64) -> F64? {
+    claim is_unless_infinite(result, self + other)
+
+    if_finite(self + other)
+  }
+
+  fn minus(self, other: F64) -> F64? {
+    claim is_unless_infinite(result, self - other)
+
+    if_finite(self - other)
+  }
+}
+
+pub spec fn is_unless_infinite(answer: F64?, number: F64) -> Bool {
+  if answer is some(value) {
+    value.is_finite() and identical(value, number)
+  } else {
+    not number.is_finite()
+  }
 }
 
 fn if_finite(number: F64) -> F64? {

@@ -19,6 +19,22 @@ pub fn Triangle.to_running_totals(self) -> Triangle<T> fails Overflow {
     }
   }
 
+  // Floats have no exact units, so this says the same in terms of any type's own addition.
+  claim if @form is :increments {
+    if succeeds {
+      every calendar in 0..@size() {
+        every origin in 0..=calendar {
+          @added_through(origin, calendar) is some(total)
+            and identical(result.diagonals[calendar][origin], total)
+        }
+      }
+    } else {
+      any calendar in 0..@size() {
+        any origin in 0..=calendar { @added_through(origin, calendar) is none }
+      }
+    }
+  }
+
   if @form is :running_totals { return self }
   var totals = List<List<T>>()
   for calendar, increments in @diagonals {
@@ -50,6 +66,21 @@ pub fn Triangle.to_increments(self) -> Triangle<T> fails Overflow {
     } else {
       any calendar in 0..@size() {
         any origin in 0..=calendar { not amount.fits(@change_at(origin, calendar)) }
+      }
+    }
+  }
+
+  claim if @form is :running_totals {
+    if succeeds {
+      every calendar in 0..@size() {
+        every origin in 0..=calendar {
+          @subtracted_at(origin, calendar) is some(change)
+            and identical(result.diagonals[calendar][origin], change)
+        }
+      }
+    } else {
+      any calendar in 0..@size() {
+        any origin in 0..=calendar { @subtracted_at(origin, calendar) is none }
       }
     }
   }
@@ -96,4 +127,24 @@ pub spec fn Triangle.sum_through(self, origin: Int, calendar: Int) -> Int {
 // How much a cell differs from its group's previous one.
 pub spec fn Triangle.change_at(self, origin: Int, calendar: Int) -> Int {
   @units_at(origin, calendar) - @units_at(origin, calendar - 1)
+}
+
+// A group's cells up to a calendar period, added in order as their type adds. It's none if a sum is
+// too large.
+pub spec fn Triangle.added_through(self, origin: Int, calendar: Int) -> T? {
+  require 0 <= origin <= calendar < @size()
+  decreases calendar
+
+  value = @diagonals[calendar][origin]
+  if origin == calendar { return value }
+  (try @added_through(origin, calendar - 1)).plus(value)
+}
+
+// A cell minus its group's previous one, as their type subtracts.
+pub spec fn Triangle.subtracted_at(self, origin: Int, calendar: Int) -> T? {
+  require 0 <= origin <= calendar < @size()
+
+  value = @diagonals[calendar][origin]
+  if origin == calendar { return value }
+  value.minus(@diagonals[calendar - 1][origin])
 }

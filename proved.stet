@@ -67,6 +67,40 @@ pub proof fn increments_and_back_is_exact(triangle: Triangle<Int>) {
   }
 }
 
+// With floats, a running total is the previous one plus the increment, as floats add.
+pub proof fn float_totals_add_up(steps: Triangle<F64>, origin: Period, age: Int) {
+  require steps.form is :increments and origin.grain == steps.first.grain
+
+  claim if steps.to_running_totals() returns totals
+      and steps.at_origin_age(origin, age).value_so_far() is some(step) {
+    totals.at_origin_age(origin, age).value_so_far() is some(total)
+      and if age == 0 {
+        identical(total, step)
+      } else {
+        totals.at_origin_age(origin, age - 1).value_so_far() is some(before)
+          and identical(total, before + step)
+          and total.is_finite()
+      }
+  }
+}
+
+// And an increment is the difference of two totals, whether they rise or fall.
+pub proof fn float_increments_are_differences(totals: Triangle<F64>, origin: Period, age: Int) {
+  require totals.form is :running_totals and origin.grain == totals.first.grain
+
+  claim if totals.to_increments() returns steps
+      and totals.at_origin_age(origin, age).value_so_far() is some(total) {
+    steps.at_origin_age(origin, age).value_so_far() is some(step)
+      and if age == 0 {
+        identical(step, total)
+      } else {
+        totals.at_origin_age(origin, age - 1).value_so_far() is some(before)
+          and identical(step, total - before)
+          and step.is_finite()
+      }
+  }
+}
+
 // A diagonal is known once the last month that it counts has ended. That's the last month of its
 // period, unless it's partial.
 pub proof fn trimming_keeps_what_was_known(

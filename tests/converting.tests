@@ -49,3 +49,19 @@ test "floats convert, but never to infinity" {
   expect built<F64>("2025", :running_totals, [[-most], [most, 0.0]])
     .to_increments() fails Overflow {}
 }
+
+test "a running total that falls converts to a negative increment, even below zero" {
+  expect built<F64>("2024", :running_totals, [[2.0], [0.5, -1.0], [-0.25, -3.5, 1.0]])
+      .to_increments()
+    == built<F64>("2024", :increments, [[2.0], [-1.5, -1.0], [-0.75, -2.5, 1.0]])
+
+  expect built<Usd>("2024", :running_totals, [[2], [0.5, -1], [-0.25, -3.5, 1]]).to_increments()
+    == built<Usd>("2024", :increments, [[2], [-1.5, -1], [-0.75, -2.5, 1]])
+}
+
+test "floats keep all of their precision" {
+  totals = built<F64>("2025", :increments, [[0.1], [0.2, 1e-300]]).to_running_totals()
+  expect totals == built<F64>("2025", :running_totals, [[0.1], [0.30000000000000004, 1e-300]])
+  expect totals.to_increments()
+    == built<F64>("2025", :increments, [[0.1], [0.20000000000000004, 1e-300]])
+}
