@@ -1,7 +1,25 @@
 // Compares a triangle with a plain list of what happened in which month, through any series of
 // calls. The model works out each cell from the spec's words, and shares no code with the package.
 import time
-import triangles { BadDiagonal, Cell, Form, Grain, Period, TooFine, Triangle }
+import triangles { Amount, BadDiagonal, Cell, Form, Grain, Period, TooFine, Triangle }
+
+type Usd = Decimal(2)
+
+// The model counts in whole numbers, which stand for cents of money or for eighths in a float.
+// Small numbers of eighths add without rounding, so every type has one right answer.
+trait Counted: Amount { of_count(count: Int) -> Self uses nothing }
+
+Int is Counted {
+  fn of_count(count: Int) -> Int { count }
+}
+
+Usd is Counted {
+  fn of_count(count: Int) -> Usd { Usd.units(count) }
+}
+
+F64 is Counted {
+  fn of_count(count: Int) -> F64 { F64(count) / 8.0 }
+}
 
 // Months are counted from January 2000.
 data Event { origin: Int, calendar: Int, amount: Int }
@@ -34,7 +52,7 @@ fn Model.amount(self, origin: Int, calendar: Int) -> Int {
   })
 }
 
-fn Model.cell(self, origin: Int, calendar: Int) -> Cell<Int> {
+fn Model.cell<T: Counted>(self, origin: Int, calendar: Int) -> Cell<T> {
   if origin < @first() or calendar < origin { return :outside }
   var seen = 0, unseen = 0
   for began in origin * @width..(origin + 1) * @width {
@@ -44,7 +62,7 @@ fn Model.cell(self, origin: Int, calendar: Int) -> Cell<Int> {
   }
 
   if seen == 0 { return :future }
-  amount = @amount(origin, calendar)
+  amount = T.of_count(@amount(origin, calendar))
   if unseen > 0 { :partial(amount) } else { :observed(amount) }
 }
 
@@ -57,16 +75,16 @@ type Step =
   | coarsen(Grain)
   | trim(month: MonthOffset, is_last_day: Bool)
 
-fn grow(edit triangle: Triangle<Int>, edit model: Model, seed: Int) {
+fn grow<T: Counted>(edit triangle: Triangle<T>, edit model: Model, seed: Int) {
   next = model.next()
   if model.end > model.start and model.end % model.width != 0 {
-    values = List.filled(next - model.first() + 1, 0)
+    values = List.filled(next - model.first() + 1, T.of_count(0))
     expect triangle.add_diagonal(model.period(next), values) fails BadDiagonal(reason)
       and reason == :after_partial(model.period(next - 1))
     return
   }
 
-  var values = List<Int>()
+  var values = List<T>()
   model.end = (next + 1) * model.width
   for origin in model.first()..=next {
     amount = (seed + origin * 31 + next * next) % 23 - 8
@@ -76,13 +94,13 @@ fn grow(edit triangle: Triangle<Int>, edit model: Model, seed: Int) {
       amount,
     })
 
-    values.push(model.amount(origin, next))
+    values.push(T.of_count(model.amount(origin, next)))
   }
 
   triangle.add_diagonal(model.period(next), values)
 }
 
-fn trim(edit triangle: Triangle<Int>, edit model: Model, month: Int, is_last_day: Bool) {
+fn trim<T: Counted>(edit triangle: Triangle<T>, edit model: Model, month: Int, is_last_day: Bool) {
   whole = time.YearMonth { year: 2000 + month / 12, month: month % 12 + 1 }
   triangle = triangle.as_of(if is_last_day { whole.last_day() } else { whole.first_day() })
   while model.end > model.start and model.end > month + if is_last_day { 1 } else { 0 } {
@@ -93,7 +111,7 @@ fn trim(edit triangle: Triangle<Int>, edit model: Model, month: Int, is_last_day
   model.events.retain(event => event.calendar < end)
 }
 
-fn take_step(edit triangle: Triangle<Int>, edit model: Model, step: Step) {
+fn take_step<T: Counted>(edit triangle: Triangle<T>, edit model: Model, step: Step) {
   match step {
     :grow(count, seed) => for _ in 0..count { grow(edit triangle, edit model, seed) }
     :trim(month, is_last_day) => trim(edit triangle, edit model, month, is_last_day)
@@ -123,12 +141,12 @@ fn take_step(edit triangle: Triangle<Int>, edit model: Model, step: Step) {
   }
 }
 
-fn expect_same(triangle: Triangle<Int>, model: Model) {
+fn expect_same<T: Counted>(triangle: Triangle<T>, model: Model) {
   expect triangle.form == model.form and triangle.size() == model.next() - model.first()
-  expect triangle.grand_total() == model.events.sum(event => event.amount)
+  expect triangle.grand_total() == T.of_count(model.events.sum(event => event.amount))
   for origin in model.first() - 1..=model.next() {
     for calendar in origin - 1..=model.next() {
-      expected = model.cell(origin, calendar)
+      expected = model.cell<T>(origin, calendar)
       age = calendar - origin
       expect triangle.at_origin_age(model.period(origin), age) == expected
       expect triangle.at_age_calendar(age, model.period(calendar)) == expected
@@ -140,20 +158,30 @@ fn expect_same(triangle: Triangle<Int>, model: Model) {
 type Start = Int where 24 <= it < 36
 type Steps = List<Step> where it.size <= 8
 
-test "a triangle agrees with the model after every step" (start: Start, form: Form, steps: Steps) {
+fn follow<T: Counted>(start: Start, form: Form, steps: Steps) {
   var model = Model { width: 1, form, start, end: start }
-  var triangle = Triangle<Int>.new(model.period(start), form)
+  var triangle = Triangle<T>.new(model.period(start), form)
   for step in steps {
     take_step(edit triangle, edit model, step)
     expect_same(triangle, model)
   }
 }
 
-test "every first month and length coarsens as the model does" {
-  start = each(24..36)
-  form = each(Form.all)
+test "a triangle agrees with the model after every step" (start: Start, form: Form, steps: Steps) {
+  follow<Int>(start, form, steps)
+}
+
+test "a triangle of money agrees with the model" (start: Start, form: Form, steps: Steps) {
+  follow<Usd>(start, form, steps)
+}
+
+test "a triangle of floats agrees with the model" (start: Start, form: Form, steps: Steps) {
+  follow<F64>(start, form, steps)
+}
+
+fn coarsen_each_length<T: Counted>(start: Start, form: Form) {
   var months = Model { width: 1, form, start, end: start }
-  var triangle = Triangle<Int>.new(months.period(start), form)
+  var triangle = Triangle<T>.new(months.period(start), form)
   for _ in 0..27 {
     grow(edit triangle, edit months, 5)
     expect_same(triangle.coarsened(:quarter), Model { ..months, width: 3 })
@@ -161,3 +189,9 @@ test "every first month and length coarsens as the model does" {
     expect triangle.coarsened(:quarter).coarsened(:year) == triangle.coarsened(:year)
   }
 }
+
+test "every first month and length coarsens as the model does" {
+  coarsen_each_length<Int>(each(24..36), each(Form.all))
+}
+
+test "floats coarsen as the model does" { coarsen_each_length<F64>(each(24..36), each(Form.all)) }
