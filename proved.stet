@@ -24,6 +24,7 @@ pub proof fn only_the_past_has_values(triangle: Triangle<Int>, origin: Period, a
   claim (cell is :outside) == not is_inside
   claim (cell is :future) == (is_inside and not is_past)
   claim (cell.value_so_far() is not none) == (is_inside and is_past)
+  claim if cell.value() is not none { is_inside and is_past }
 }
 
 // The new period reads as it was given, and every other cell reads as it did.
@@ -155,6 +156,24 @@ pub proof fn a_coarse_cell_is_honest_about_each_part(
     whole = coarse.at_origin_calendar(coarse_origin, coarse_calendar)
     (whole is not :observed(_) or part is :observed(_))
       and (part.value_so_far() is none or whole.value_so_far() is not none)
+  }
+}
+
+// Nobody who asks for a coarse cell's value() gets a number that leaves out one of its parts.
+pub proof fn an_incomplete_cell_has_no_value(
+  fine: Triangle<Int>,
+  origin: Period,
+  calendar: Period,
+  coarse_origin: Period,
+  coarse_calendar: Period,
+) {
+  require origin.grain == fine.first.grain and calendar.grain == fine.first.grain
+  require coarse_origin.grain == coarse_calendar.grain
+  require is_part(origin, calendar, coarse_origin, coarse_calendar)
+  require fine.at_origin_calendar(origin, calendar).value() is none
+
+  claim if fine.coarsened(coarse_origin.grain) returns coarse {
+    coarse.at_origin_calendar(coarse_origin, coarse_calendar).value() is none
   }
 }
 

@@ -36,11 +36,19 @@ pub type Cell<T: Amount> =
 
 // Returns the amount of a cell that has been observed in full.
 pub fn Cell.value(self) -> T? {
+  claim (result is none) == (self is :partial(_) | :future | :outside)
+  claim if result is some(amount) { identical(self, :observed(amount)) }
+
   if self is :observed(value) { value } else { none }
 }
 
 // Returns the amount of a cell that has been observed in full or in part.
 pub fn Cell.value_so_far(self) -> T? {
+  claim (result is none) == (self is :future | :outside)
+  claim if result is some(amount) {
+    identical(self, :observed(amount)) or identical(self, :partial(amount))
+  }
+
   match self {
     :observed(value) | :partial(value) => value
     :future | :outside => none
