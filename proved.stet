@@ -1,20 +1,50 @@
 // The package's laws, stated with the calls that a user makes. Nothing here is part of a build.
+// A law about a Triangle<T> is proved for any type that keeps Amount's claims.
 import time
-import ./triangles { Period, Triangle }
+import ./amount
+import ./triangles { Amount, Period, Triangle }
 
-pub proof fn any_two_find_the_same_cell(
-  triangle: Triangle<Int>,
+// Whether a type counts in whole units. The laws about exact sums are for such types.
+pub spec fn is_whole<T: Amount>() -> Bool {
+  T.is_exact and every value: T { amount.fits(value.exact_units()) } and every a: T {
+    every b: T {
+      if a.exact_units() == b.exact_units() { identical(a, b) }
+    }
+  }
+}
+
+type Usd = Decimal(2)
+
+// All Decimals share their code, which only looks at their units. Money stands for them here.
+pub proof fn ints_and_money_are_whole(count: Int, price: Usd) {
+  claim is_whole<Int>() and Amount.is_valid(count) and Amount.exact_units(count) == count
+  claim is_whole<Usd>() and Amount.is_valid(price) and Amount.exact_units(price) == price.units
+}
+
+pub fn money_adds_exactly(a: Usd, b: Usd) -> (Usd, Usd?, Usd?) {
+  claim result.0 == 0
+  claim amount.is_exactly(result.1, a.units + b.units)
+  claim amount.is_exactly(result.2, a.units - b.units)
+
+  (Amount.zero<Usd>(), Amount.plus(a, b), Amount.minus(a, b))
+}
+
+pub proof fn any_two_find_the_same_cell<T: Amount>(
+  triangle: Triangle<T>,
   origin: Period,
   age: Int,
   calendar: Period,
 ) {
   require origin.grain == triangle.first.grain and origin.plus(age) == calendar
 
-  claim triangle.at_origin_age(origin, age) == triangle.at_origin_calendar(origin, calendar)
-  claim triangle.at_origin_age(origin, age) == triangle.at_age_calendar(age, calendar)
+  claim identical(
+    triangle.at_origin_age(origin, age),
+    triangle.at_origin_calendar(origin, calendar),
+  )
+  claim identical(triangle.at_origin_age(origin, age), triangle.at_age_calendar(age, calendar))
 }
 
-pub proof fn only_the_past_has_values(triangle: Triangle<Int>, origin: Period, age: Int) {
+pub proof fn only_the_past_has_values<T: Amount>(triangle: Triangle<T>, origin: Period, age: Int) {
   require origin.grain == triangle.first.grain
 
   spec cell = triangle.at_origin_age(origin, age)
@@ -28,34 +58,38 @@ pub proof fn only_the_past_has_values(triangle: Triangle<Int>, origin: Period, a
 }
 
 // The new period reads as it was given, and every other cell reads as it did.
-pub fn adding_changes_one_diagonal(
-  edit triangle: Triangle<Int>,
+pub fn adding_changes_one_diagonal<T: Amount>(
+  edit triangle: Triangle<T>,
   added: Period,
-  values: [Int],
+  values: [T],
   origin: Period,
   calendar: Period,
-) -> Bool {
+) -> ProofOnly<Bool> {
   claim if succeeds { result }
 
   before = triangle.at_origin_calendar(origin, calendar)
   triangle.add_diagonal(added, values)
   after = triangle.at_origin_calendar(origin, calendar)
-  if calendar == added and before is not :outside {
-    before is :future and after.value_so_far() == values[origin.number - triangle.first.number]
-  } else {
-    after == before
-  }
+  proof_only(
+    if calendar == added and before is not :outside {
+      before is :future
+        and after.value_so_far() is some(value)
+        and identical(value, values[origin.number - triangle.first.number])
+    } else {
+      identical(after, before)
+    }
+  )
 }
 
 // If the running totals fit, the way back can't fail.
-pub proof fn totals_and_back_is_exact(triangle: Triangle<Int>) {
-  require triangle.form is :increments
+pub proof fn totals_and_back_is_exact<T: Amount>(triangle: Triangle<T>) {
+  require is_whole<T>() and triangle.form is :increments
 
   claim if triangle.to_running_totals() returns totals { totals.to_increments() == triangle }
 }
 
-pub proof fn increments_and_back_is_exact(triangle: Triangle<Int>) {
-  require triangle.form is :running_totals
+pub proof fn increments_and_back_is_exact<T: Amount>(triangle: Triangle<T>) {
+  require is_whole<T>() and triangle.form is :running_totals
 
   claim if triangle.to_increments() returns steps { steps.to_running_totals() == triangle }
 
@@ -66,6 +100,11 @@ pub proof fn increments_and_back_is_exact(triangle: Triangle<Int>) {
       }
     }
   }
+}
+
+// Without this call, the report would list the conversions' own claims for floats alone.
+pub fn converts_any_amount<T: Amount>(triangle: Triangle<T>) -> Triangle<T> {
+  triangle.to_running_totals().to_increments()
 }
 
 // With floats, a running total is the previous one plus the increment, as floats add.
@@ -104,8 +143,8 @@ pub proof fn float_increments_are_differences(totals: Triangle<F64>, origin: Per
 
 // A diagonal is known once the last month that it counts has ended. That's the last month of its
 // period, unless it's partial.
-pub proof fn trimming_keeps_what_was_known(
-  triangle: Triangle<Int>,
+pub proof fn trimming_keeps_what_was_known<T: Amount>(
+  triangle: Triangle<T>,
   date: time.Date,
   origin: Period,
   calendar: Period,
@@ -118,7 +157,7 @@ pub proof fn trimming_keeps_what_was_known(
   spec months_ended = date.year * 12 + date.month - if is_last_day { 0 } else { 1 }
   spec is_known = min(calendar.end_month(), triangle.end_month()) <= months_ended
 
-  claim after == if is_known or before is :outside { before } else { :future }
+  claim identical(after, if is_known or before is :outside { before } else { :future })
 }
 
 // Whether the cell at a fine origin and calendar period is a part of the one at two coarse periods.
@@ -139,8 +178,8 @@ spec fn is_within(fine: Period, coarse: Period) -> Bool {
 
 // A coarse cell never passes for observed while one of its parts isn't, and never hides a part that
 // has a value.
-pub proof fn a_coarse_cell_is_honest_about_each_part(
-  fine: Triangle<Int>,
+pub proof fn a_coarse_cell_is_honest_about_each_part<T: Amount>(
+  fine: Triangle<T>,
   origin: Period,
   calendar: Period,
   coarse_origin: Period,
@@ -160,8 +199,8 @@ pub proof fn a_coarse_cell_is_honest_about_each_part(
 }
 
 // Nobody who asks for a coarse cell's value() gets a number that leaves out one of its parts.
-pub proof fn an_incomplete_cell_has_no_value(
-  fine: Triangle<Int>,
+pub proof fn an_incomplete_cell_has_no_value<T: Amount>(
+  fine: Triangle<T>,
   origin: Period,
   calendar: Period,
   coarse_origin: Period,
@@ -178,7 +217,11 @@ pub proof fn an_incomplete_cell_has_no_value(
 }
 
 // A coarse cell is partial only if a part is unobserved: that of its first origin and last period.
-pub proof fn a_partial_cell_lacks_a_part(fine: Triangle<Int>, origin: Period, calendar: Period) {
+pub proof fn a_partial_cell_lacks_a_part<T: Amount>(
+  fine: Triangle<T>,
+  origin: Period,
+  calendar: Period,
+) {
   require origin.grain == calendar.grain
 
   claim if fine.coarsened(origin.grain) returns coarse
@@ -193,8 +236,8 @@ pub proof fn a_partial_cell_lacks_a_part(fine: Triangle<Int>, origin: Period, ca
 
 // Coarsening doesn't turn the future into zeros. If a coarse cell has a value, so has its earliest
 // part that's inside the fine triangle.
-pub proof fn a_coarse_value_comes_from_a_part(
-  fine: Triangle<Int>,
+pub proof fn a_coarse_value_comes_from_a_part<T: Amount>(
+  fine: Triangle<T>,
   origin: Period,
   calendar: Period,
 ) {
