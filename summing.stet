@@ -5,6 +5,7 @@ part of triangles
 // diagonal, so it's the same in either form.
 pub fn Triangle.grand_total(self) -> T fails Overflow {
   claim if T.is_exact and succeeds { result.exact_units() == @total_units() }
+  claim if T.is_exact and amount.fits(@total_magnitude()) { succeeds }
 
   whole = Span { from: 0, to: @size() }
   @amount_in(whole, whole)
@@ -21,7 +22,9 @@ fn Triangle.amount_in(self, origins: Span, calendars: Span) -> T fails Overflow 
     and @has_modest_amounts()
     and origins.to - origins.from <= 12
     and calendars.to - calendars.from <= 12
+  spec magnitude = @magnitude_in(origins.from, origins.to, calendars.from, calendars.to)
   claim if is_safe { succeeds }
+  claim if T.is_exact and amount.fits(magnitude) { succeeds }
   claim if T.is_exact and succeeds {
     result.exact_units() == @units_in(origins.from, origins.to, calendars.from, calendars.to)
   }
@@ -44,6 +47,7 @@ fn Triangle.amount_in(self, origins: Span, calendars: Span) -> T fails Overflow 
         sum.exact_units() == before + @strip_sum(origins.from, origin, calendar)
       }
 
+      proof sum_so_far_is_within_magnitude(self, origins, since, calendars.to, origin, calendar)
       if origin <= calendar {
         sum = sum.plus(@diagonals[calendar][origin]) else fail Overflow {}
       }
@@ -89,4 +93,32 @@ pub spec fn Triangle.strip_sum(self, from: Int, to: Int, calendar: Int) -> Int {
 
   if to <= from { return 0 }
   @strip_sum(from, to - 1, calendar) + @units_at(to - 1, calendar)
+}
+
+// A magnitude is a sum that ignores the amounts' signs, so no sum of some of them can exceed it.
+// This one is of the cells that the grand total adds up.
+pub spec fn Triangle.total_magnitude(self) -> Int { @magnitude_in(0, @size(), 0, @size()) }
+
+pub spec fn Triangle.magnitude_in(self, from: Int, to: Int, since: Int, until: Int) -> Int {
+  match @form {
+    :increments => @block_magnitude(from, to, since, until)
+    :running_totals => if since < until { @strip_magnitude(from, to, until - 1) } else { 0 }
+  }
+}
+
+pub spec fn Triangle.block_magnitude(self, from: Int, to: Int, since: Int, until: Int) -> Int {
+  decreases until - since
+  claim result >= 0
+
+  if until <= since { return 0 }
+  @block_magnitude(from, to, since, until - 1) + @strip_magnitude(from, to, until - 1)
+}
+
+pub spec fn Triangle.strip_magnitude(self, from: Int, to: Int, calendar: Int) -> Int {
+  decreases to - from
+  claim result >= 0
+
+  if to <= from { return 0 }
+  units = @units_at(to - 1, calendar)
+  @strip_magnitude(from, to - 1, calendar) + max(units, -units)
 }

@@ -1,4 +1,4 @@
-import triangles { Overflow, Triangle }
+import triangles { Amount, Overflow, Triangle }
 import ./helpers { built, period, sample }
 
 test "the grand total is the same in either form" {
@@ -13,4 +13,42 @@ test "nothing has been observed in an empty triangle" {
 test "a grand total that doesn't fit is a failure" {
   triangle = built<Int>("2025", each(:increments, :running_totals), [[0], [Int.max_value(), 1]])
   expect triangle.grand_total() fails Overflow {}
+}
+
+test "a grand total can be as large as its type allows" {
+  most = Int.max_value()
+  expect built<Int>("2025", :increments, [[1], [most - 3, 2]]).grand_total() == most
+  expect built<Int>("2025", :increments, [[-1], [2 - most, -2]]).grand_total() == Int.min_value()
+  expect built<Int>("2025", :running_totals, [[most], [most - 2, 2]]).grand_total() == most
+}
+
+test "a sum on the way that doesn't fit is a failure, even if the total would" {
+  expect built<Int>("2025", :increments, [[Int.max_value()], [1, -1]])
+    .grand_total() fails Overflow {}
+}
+
+test "a grand total of floats is never infinite" {
+  most = each(F64.max_value(), -F64.max_value())
+  expect built<F64>("2025", :increments, [[most], [0.0, most]]).grand_total() fails Overflow {}
+}
+
+fn expect_total_of_50_years<T: Amount>(amount: T, total: T) {
+  diagonals = List.filled_by(600, offset => List.filled(offset + 1, amount))
+  months = built<T>("1977-02", :increments, diagonals)
+  totals = months.to_running_totals()
+  expect totals.to_increments() == months
+  for triangle in [months, totals] {
+    expect triangle.grand_total() == total
+    expect triangle.coarsened(:quarter).grand_total() == total
+    expect triangle.coarsened(:year).grand_total() == total
+  }
+}
+
+type Usd = Decimal(2)
+
+test "50 years of months have one grand total, in each form and grain" {
+  // There are 180,300 cells.
+  expect_total_of_50_years<Int>(3, 540_900)
+  expect_total_of_50_years<Usd>(0.07, 12_621)
+  expect_total_of_50_years<F64>(0.25, 45_075.0)
 }
