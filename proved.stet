@@ -2,7 +2,7 @@
 // A law about a Triangle<T> is proved for any type that keeps Amount's claims.
 import time
 import ./amount
-import ./triangles { Amount, Period, Triangle }
+import ./triangles { Amount, Grain, Period, Triangle }
 
 // Whether a type counts in whole units. The laws about exact sums are for such types.
 pub spec fn is_whole<T: Amount>() -> Bool {
@@ -158,6 +158,25 @@ pub proof fn trimming_keeps_what_was_known<T: Amount>(
   spec is_known = min(calendar.end_month(), triangle.end_month()) <= months_ended
 
   claim identical(after, if is_known or before is :outside { before } else { :future })
+}
+
+// None of the three calls can fail while the amounts' sum fits with their signs ignored.
+pub proof fn both_grand_totals_can_be_had_and_agree<T: Amount>(fine: Triangle<T>, grain: Grain) {
+  require is_whole<T>() and grain.months >= fine.first.grain.months
+  require amount.fits(fine.magnitude())
+
+  claim fine.coarsened(grain).grand_total() == fine.grand_total()
+}
+
+// That covers a triangle of any size whose amounts are within a billion units of zero.
+pub proof fn small_amounts_always_add_up<T: Amount>(fine: Triangle<T>, grain: Grain) {
+  require is_whole<T>() and grain.months >= fine.first.grain.months
+  require fine.has_amounts_within(1_000_000_000)
+
+  claim fine.coarsened(grain).grand_total() == fine.grand_total()
+
+  triangles.small_amounts_have_a_small_magnitude(fine, fine.size())
+  both_grand_totals_can_be_had_and_agree(fine, grain)
 }
 
 // Whether the cell at a fine origin and calendar period is a part of the one at two coarse periods.

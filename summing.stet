@@ -65,6 +65,12 @@ pub spec fn Triangle.has_modest_amounts(self) -> Bool {
   }
 }
 
+pub spec fn Triangle.has_amounts_within(self, limit: Int) -> Bool {
+  every diagonal in @diagonals {
+    every value in diagonal { -limit <= value.exact_units() <= limit }
+  }
+}
+
 // Whether a sum is no further from zero than `count` modest amounts can be.
 spec fn is_at_most(units: Int, count: Int) -> Bool {
   -count * 10_000_000_000_000_000 <= units <= count * 10_000_000_000_000_000
@@ -96,7 +102,9 @@ pub spec fn Triangle.strip_sum(self, from: Int, to: Int, calendar: Int) -> Int {
 }
 
 // A magnitude is a sum that ignores the amounts' signs, so no sum of some of them can exceed it.
-// This one is of the cells that the grand total adds up.
+pub spec fn Triangle.magnitude(self) -> Int { @block_magnitude(0, @size(), 0, @size()) }
+
+// The magnitude of just those cells that the grand total adds up.
 pub spec fn Triangle.total_magnitude(self) -> Int { @magnitude_in(0, @size(), 0, @size()) }
 
 pub spec fn Triangle.magnitude_in(self, from: Int, to: Int, since: Int, until: Int) -> Int {
