@@ -102,6 +102,44 @@ pub proof fn increments_and_back_is_exact<T: Amount>(triangle: Triangle<T>) {
   }
 }
 
+pub proof fn running_totals_keep_the_grand_total<T: Amount>(steps: Triangle<T>) {
+  require is_whole<T>() and steps.form is :increments
+
+  claim if steps.to_running_totals() returns totals
+      and steps.grand_total() returns before
+      and totals.grand_total() returns after {
+    after == before
+  }
+
+  // None of those calls can fail while the increments' sum fits with their signs ignored.
+  claim if amount.fits(steps.magnitude()) {
+    steps.to_running_totals().grand_total() == steps.grand_total()
+  }
+
+  prove every calendar in 0..steps.size() {
+    every origin in 0..=calendar {
+      -steps.magnitude() <= steps.sum_through(origin, calendar) <= steps.magnitude()
+    }
+  } by {
+    triangles.total_is_within_magnitude(steps, origin, calendar)
+  }
+
+  if steps.to_running_totals() returns totals { triangles.forms_have_one_total(steps, totals) }
+}
+
+pub proof fn increments_keep_the_grand_total<T: Amount>(totals: Triangle<T>) {
+  require is_whole<T>() and totals.form is :running_totals
+
+  claim if totals.to_increments() returns steps
+      and totals.grand_total() returns before
+      and steps.grand_total() returns after {
+    after == before
+  }
+
+  increments_and_back_is_exact(totals)
+  if totals.to_increments() returns steps { running_totals_keep_the_grand_total(steps) }
+}
+
 // Without this call, the report would list the conversions' own claims for floats alone.
 pub fn converts_any_amount<T: Amount>(triangle: Triangle<T>) -> Triangle<T> {
   triangle.to_running_totals().to_increments()

@@ -10,7 +10,7 @@ import ./failures
 import ./period
 
 part coarsening, converting, printing, summing, trimming
-part proofs/grand_total, proofs/magnitude
+part proofs/forms, proofs/grand_total, proofs/magnitude
 
 pub trait Amount = amount.Amount
 pub type Grain = period.Grain
