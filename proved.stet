@@ -217,6 +217,40 @@ pub proof fn small_amounts_always_add_up<T: Amount>(fine: Triangle<T>, grain: Gr
   both_grand_totals_can_be_had_and_agree(fine, grain)
 }
 
+// Converting and then coarsening gives the same triangle as coarsening and then converting. If the
+// fine triangle converts and both of its forms coarsen, the coarse one can't fail to convert.
+pub proof fn running_totals_and_coarsening_commute<T: Amount>(steps: Triangle<T>, grain: Grain) {
+  require is_whole<T>() and steps.form is :increments
+
+  claim if steps.to_running_totals() returns totals
+      and totals.coarsened(grain) returns coarse_totals
+      and steps.coarsened(grain) returns coarse_steps {
+    coarse_steps.to_running_totals() == coarse_totals
+  }
+
+  if steps.to_running_totals() returns totals
+      and totals.coarsened(grain) returns coarse_totals
+      and steps.coarsened(grain) returns coarse_steps {
+    triangles.coarse_forms_agree(steps, totals, coarse_steps, coarse_totals)
+  }
+}
+
+pub proof fn increments_and_coarsening_commute<T: Amount>(totals: Triangle<T>, grain: Grain) {
+  require is_whole<T>() and totals.form is :running_totals
+
+  claim if totals.to_increments() returns steps
+      and steps.coarsened(grain) returns coarse_steps
+      and totals.coarsened(grain) returns coarse_totals {
+    coarse_totals.to_increments() == coarse_steps
+  }
+
+  increments_and_back_is_exact(totals)
+  if totals.to_increments() returns steps and steps.coarsened(grain) returns coarse_steps {
+    running_totals_and_coarsening_commute(steps, grain)
+    totals_and_back_is_exact(coarse_steps)
+  }
+}
+
 // Whether the cell at a fine origin and calendar period is a part of the one at two coarse periods.
 spec fn is_part(
   origin: Period,

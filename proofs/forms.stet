@@ -76,3 +76,98 @@ internal proof fn total_is_within_magnitude<T: Amount>(
   block_magnitudes_join(steps, 0, origin + 1, steps.size(), 0, calendar + 1)
   block_magnitudes_join_in_time(steps, 0, steps.size(), 0, calendar + 1, steps.size())
 }
+
+// Coarsening both forms of a triangle gives both forms of one coarse triangle.
+internal proof fn coarse_forms_agree<T: Amount>(
+  steps: Triangle<T>,
+  totals: Triangle<T>,
+  coarse_steps: Triangle<T>,
+  coarse_totals: Triangle<T>,
+) {
+  require totals.is_totals_of(steps)
+  require coarse_steps.is_coarsening_of(steps) and coarse_totals.is_coarsening_of(totals)
+  require coarse_steps.first.grain == coarse_totals.first.grain
+
+  claim coarse_totals.is_totals_of(coarse_steps)
+
+  prove coarse_totals.has_shape_of(coarse_steps)
+  prove every calendar in 0..coarse_steps.size() {
+    every origin in 0..=calendar {
+      totals.coarse_units(coarse_steps.first, origin, calendar)
+        == coarse_steps.sum_through(origin, calendar)
+    }
+  } by {
+    coarse_cells_agree(steps, totals, coarse_steps, origin, calendar)
+  }
+}
+
+// Whether this is what coarsening a triangle gives.
+internal spec fn Triangle.is_coarsening_of(self, fine: Triangle<T>) -> Bool {
+  @form == fine.form
+    and @first.grain.months >= fine.first.grain.months
+    and @first_month() == fine.first_month()
+    and @end_month() == fine.end_month()
+    and @is_summed_from(fine)
+}
+
+proof fn coarse_cells_agree<T: Amount>(
+  steps: Triangle<T>,
+  totals: Triangle<T>,
+  coarse: Triangle<T>,
+  origin: Int,
+  calendar: Int,
+) {
+  require totals.is_totals_of(steps) and coarse.is_coarsening_of(steps)
+  require 0 <= origin <= calendar < coarse.size()
+
+  claim totals.coarse_units(coarse.first, origin, calendar) == coarse.sum_through(origin, calendar)
+
+  from = steps.periods_before(coarse.first, origin)
+  to = steps.periods_before(coarse.first, origin + 1)
+  until = steps.periods_before(coarse.first, calendar + 1)
+  prove steps.periods_before(coarse.first, calendar) < until
+  strip_is_block(steps, totals, from, to, until)
+  coarse_row_is_block(steps, coarse, origin, calendar)
+}
+
+// A coarse row, up to a calendar period, adds up to all that its groups have had by then.
+proof fn coarse_row_is_block<T: Amount>(
+  steps: Triangle<T>,
+  coarse: Triangle<T>,
+  origin: Int,
+  calendar: Int,
+) {
+  require steps.form is :increments and coarse.is_summed_from(steps)
+  require 0 <= origin <= calendar + 1 <= coarse.size()
+  decreases calendar + 1
+
+  spec from = steps.periods_before(coarse.first, origin)
+  spec to = steps.periods_before(coarse.first, origin + 1)
+  spec until = steps.periods_before(coarse.first, calendar + 1)
+
+  claim coarse.sum_through(origin, calendar) == steps.block_sum(from, to, 0, until)
+
+  if calendar < origin {
+    nothing_comes_before_age_zero(steps, from, to, until)
+  } else {
+    coarse_row_is_block(steps, coarse, origin, calendar - 1)
+    blocks_join_in_time(steps, from, to, steps.periods_before(coarse.first, calendar), until)
+  }
+}
+
+proof fn nothing_comes_before_age_zero<T: Amount>(
+  steps: Triangle<T>,
+  from: Int,
+  to: Int,
+  until: Int,
+) {
+  require until <= from
+  decreases until
+
+  claim steps.block_sum(from, to, 0, until) == 0
+
+  if until > 0 {
+    nothing_comes_before_age_zero(steps, from, to, until - 1)
+    prove steps.strip_sum(from, to, until - 1) == 0
+  }
+}

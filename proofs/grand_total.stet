@@ -35,7 +35,7 @@ proof fn bands_agree<T: Amount>(fine: Triangle<T>, coarse: Triangle<T>, count: I
     cells_agree(fine, coarse, count, count - 1)
     strip_ends_at_age_zero(coarse, coarse.size(), count - 1)
     block_ends_at_age_zero(fine, until, since, until)
-    blocks_join_in_time(fine, fine.size(), since, until)
+    blocks_join_in_time(fine, 0, fine.size(), since, until)
   }
 }
 
@@ -81,11 +81,17 @@ proof fn blocks_join<T: Amount>(triangle: Triangle<T>, from: Int, to: Int, since
   }
 }
 
-proof fn blocks_join_in_time<T: Amount>(triangle: Triangle<T>, to: Int, since: Int, until: Int) {
+proof fn blocks_join_in_time<T: Amount>(
+  triangle: Triangle<T>,
+  from: Int,
+  to: Int,
+  since: Int,
+  until: Int,
+) {
   require 0 <= since <= until
 
-  claim triangle.block_sum(0, to, 0, until)
-    == triangle.block_sum(0, to, 0, since) + triangle.block_sum(0, to, since, until)
+  claim triangle.block_sum(from, to, 0, until)
+    == triangle.block_sum(from, to, 0, since) + triangle.block_sum(from, to, since, until)
 }
 
 // Groups that hadn't begun add nothing.
