@@ -140,11 +140,6 @@ pub proof fn increments_keep_the_grand_total<T: Amount>(totals: Triangle<T>) {
   if totals.to_increments() returns steps { running_totals_keep_the_grand_total(steps) }
 }
 
-// Without this call, the report would list the conversions' own claims for floats alone.
-pub fn converts_any_amount<T: Amount>(triangle: Triangle<T>) -> Triangle<T> {
-  triangle.to_running_totals().to_increments()
-}
-
 // With floats, a running total is the previous one plus the increment, as floats add.
 pub proof fn float_totals_add_up(steps: Triangle<F64>, origin: Period, age: Int) {
   require steps.form is :increments and origin.grain == steps.first.grain
@@ -343,3 +338,45 @@ pub proof fn a_coarse_value_comes_from_a_part<T: Amount>(
       and fine.at_origin_calendar(oldest, earliest).value_so_far() is not none
   }
 }
+
+// The other claims are about calls that return or fail. This shows that there's no other ending.
+pub fn no_call_panics<T: Amount>(
+  edit triangle: Triangle<T>,
+  period: Period,
+  other: Period,
+  age: Int,
+  date: time.Date,
+  grain: Grain,
+  values: [T],
+) {
+  claim never panics
+
+  _ = Triangle<T>.new(period, triangle.form)
+  _ = triangle.latest()
+  _ = triangle.origins()
+  _ = triangle.at_origin_age(period, age) catch _ {}
+  _ = triangle.at_origin_calendar(period, other) catch _ {}
+  _ = triangle.at_age_calendar(age, period) catch _ {}
+  _ = triangle.row(period) catch _ {}
+  _ = triangle.column(age)
+    .map(entry => (entry.calendar(), entry.cell.value(), entry.cell.value_so_far()))
+  _ = triangle.diagonal(period) catch _ {}
+  _ = triangle.to_running_totals() catch _ {}
+  _ = triangle.to_increments() catch _ {}
+  _ = triangle.as_of(date)
+  _ = triangle.through(period)
+  _ = triangle.coarsened(grain) catch _ {}
+  _ = triangle.grand_total() catch _ {}
+  triangle.add_diagonal(period, values) catch _ {}
+}
+
+// That takes Amount's own functions to return, as these do.
+pub fn no_amount_panics(count: (Int, Int), price: (Usd, Usd), rate: (F64, F64)) {
+  claim never panics
+
+  use_amounts(count.0, count.1)
+  use_amounts(price.0, price.1)
+  use_amounts(rate.0, rate.1)
+}
+
+fn use_amounts<T: Amount>(a: T, b: T) { _ = (T.zero(), a.is_valid(), a.plus(b), a.minus(b)) }
