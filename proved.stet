@@ -2,7 +2,7 @@
 // A law about a Triangle<T> is proved for any type that keeps Amount's claims.
 import time
 import ./amount
-import ./triangles { Amount, Grain, Period, Triangle }
+import ./triangles { Amount, Cell, Grain, Period, Triangle }
 
 // Whether a type counts in whole units. The laws about exact sums are for such types.
 pub spec fn is_whole<T: Amount>() -> Bool {
@@ -138,6 +138,34 @@ pub proof fn increments_keep_the_grand_total<T: Amount>(totals: Triangle<T>) {
 
   increments_and_back_is_exact(totals)
   if totals.to_increments() returns steps { running_totals_keep_the_grand_total(steps) }
+}
+
+// Converting leaves each cell observed, partial, future or outside, as it was.
+pub proof fn converting_keeps_each_kind_of_cell<T: Amount>(
+  triangle: Triangle<T>,
+  origin: Period,
+  age: Int,
+) {
+  require origin.grain == triangle.first.grain
+
+  spec before = triangle.at_origin_age(origin, age)
+
+  claim if triangle.to_running_totals() returns totals {
+    is_same_kind(totals.at_origin_age(origin, age), before)
+  }
+
+  claim if triangle.to_increments() returns steps {
+    is_same_kind(steps.at_origin_age(origin, age), before)
+  }
+}
+
+spec fn is_same_kind<T: Amount>(a: Cell<T>, b: Cell<T>) -> Bool {
+  match a {
+    :observed(_) => b is :observed(_)
+    :partial(_) => b is :partial(_)
+    :future => b is :future
+    :outside => b is :outside
+  }
 }
 
 // With floats, a running total is the previous one plus the increment, as floats add.

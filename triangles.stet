@@ -59,7 +59,15 @@ pub fn Cell.value_so_far(self) -> T? {
 pub data Entry<T: Amount> { origin: Period, age: Int, cell: Cell<T> }
 
 // Returns the origin plus the age, which is none only if that's outside the years 0 to 9999.
-pub fn Entry.calendar(self) -> Period? { @origin.plus(@age) }
+pub fn Entry.calendar(self) -> Period? {
+  claim (result is not none)
+    == (0 <= (@origin.number + @age) * @origin.grain.months < period.calendar_months)
+  claim if result is some(calendar) {
+    calendar.grain == @origin.grain and calendar.number == @origin.number + @age
+  }
+
+  @origin.plus(@age)
+}
 
 // Origins and calendar periods are kept as offsets from the first period, and a cell's amount is
 // diagonals[calendar][origin]. Ages aren't stored, and nor is anything about the future.
@@ -93,11 +101,15 @@ pub fn Triangle.size(self) -> Size { @diagonals.size }
 
 // Returns the last calendar period that was added.
 pub fn Triangle.latest(self) -> Period? {
+  claim result == if @size() == 0 { none } else { @first.plus(@size() - 1) }
+
   if @diagonals.is_empty() { none } else { @period_at(@size() - 1) }
 }
 
 // Returns the origins, oldest first. They're also the calendar periods that have been added.
 pub fn Triangle.origins(self) -> List<Period> {
+  claim result.size == @size() and every at, origin in result { @first.plus(at) == origin }
+
   List.filled_by(@size(), offset => @period_at(offset))
 }
 
@@ -160,16 +172,31 @@ pub spec fn Triangle.is_true_reason(
 }
 
 pub fn Triangle.at_origin_age(self, origin: Period, age: Int) -> Cell<T> fails WrongGrain {
+  claim fails == (origin.grain != @first.grain)
+
+  // This ties the claims about sums, which speak of what's stored, to what a caller reads.
+  claim if succeeds and result.value_so_far() is some(value) {
+    offset = origin.number - @first.number
+    identical(value, @diagonals[offset + age][offset])
+  }
+
   @cell(@offset_of(origin), age)
 }
 
 pub fn Triangle.at_origin_calendar(self, origin: Period, calendar: Period) -> Cell<T>
     fails WrongGrain {
+  claim fails == (origin.grain != @first.grain or calendar.grain != @first.grain)
+
   start = @offset_of(origin)
   @cell(start, @offset_of(calendar) - start)
 }
 
 pub fn Triangle.at_age_calendar(self, age: Int, calendar: Period) -> Cell<T> fails WrongGrain {
+  claim fails == (calendar.grain != @first.grain)
+  claim if succeeds {
+    (result is :outside) == (age < 0 or calendar.number - age < @first.number)
+  }
+
   offset = @offset_of(calendar)
   if 0 <= age <= offset { @cell(offset - age, age) } else { :outside }
 }
