@@ -2,7 +2,7 @@
 // A law about a Triangle<T> is proved for any type that keeps Amount's claims.
 import time
 import ./amount
-import ./triangles { Amount, Cell, Grain, Period, Triangle }
+import ./triangles { Amount, Cell, Grain, Period, Quarter, Triangle }
 
 // Whether a type counts in whole units. The laws about exact sums are for such types.
 pub spec fn is_whole<T: Amount>() -> Bool {
@@ -27,6 +27,33 @@ pub fn money_adds_exactly(a: Usd, b: Usd) -> (Usd, Usd?, Usd?) {
   claim amount.is_exactly(result.2, a.units - b.units)
 
   (Amount.zero<Usd>(), Amount.plus(a, b), Amount.minus(a, b))
+}
+
+// The laws count in months, by first_month() and end_month(). These tie those to the calendar.
+pub proof fn periods_follow_the_calendar(year: time.Year, quarter: Quarter, month: time.Month) {
+  claim has_months(Period.month(year, month), year, month, month)
+  claim has_months(Period.quarter(year, quarter), year, 3 * quarter - 2, 3 * quarter)
+  claim has_months(Period.year(year), year, 1, 12)
+}
+
+spec fn has_months(period: Period, year: time.Year, first: Int, last: Int) -> Bool {
+  start = period.first_day()
+  end = period.last_day()
+  period.first_month() == year * 12 + first - 1
+    and period.end_month() == year * 12 + last
+    and start.year == year
+    and start.month == first
+    and start.day == 1
+    and end.year == year
+    and end.month == last
+    and end.day == time.days_in_month(year, end.month)
+}
+
+pub proof fn a_period_contains_its_date(date: time.Date, grain: Grain) {
+  spec period = Period.containing(date, grain)
+
+  claim period.grain == grain
+  claim period.first_month() < date.year * 12 + date.month <= period.end_month()
 }
 
 pub proof fn any_two_find_the_same_cell<T: Amount>(
@@ -217,6 +244,22 @@ pub proof fn trimming_keeps_what_was_known<T: Amount>(
   spec is_last_day = date.day == time.days_in_month(date.year, date.month)
   spec months_ended = date.year * 12 + date.month - if is_last_day { 0 } else { 1 }
   spec is_known = min(calendar.end_month(), triangle.end_month()) <= months_ended
+
+  claim identical(after, if is_known or before is :outside { before } else { :future })
+}
+
+// Trimming to a period of any grain keeps the diagonals that count no month after it.
+pub proof fn trimming_to_a_period_keeps_what_was_known<T: Amount>(
+  triangle: Triangle<T>,
+  last: Period,
+  origin: Period,
+  calendar: Period,
+) {
+  require origin.grain == triangle.first.grain and calendar.grain == triangle.first.grain
+
+  spec before = triangle.at_origin_calendar(origin, calendar)
+  spec after = triangle.through(last).at_origin_calendar(origin, calendar)
+  spec is_known = min(calendar.end_month(), triangle.end_month()) <= last.end_month()
 
   claim identical(after, if is_known or before is :outside { before } else { :future })
 }

@@ -9,6 +9,15 @@ pub fn Triangle.as_of(self, date: time.Date) -> Triangle<T> {
   claim result.first == @first and result.form == @form
   claim result.size() <= @size() and identical(result.diagonals, @diagonals[..result.size()])
 
+  // The first row stays partial if it was, even once it's trimmed away and added again.
+  claim result.first_month() == @first_month()
+
+  // If a diagonal goes, then those that stay are whole, and the next can be added.
+  claim if result.size() == @size() { identical(result, self) } else { result.missing_at_end == 0 }
+
+  // Nothing that's kept counts a month after the date's.
+  claim if result.size() > 0 { result.end_month() <= date.year * 12 + date.month }
+
   month = Period.containing(date, :month)
   end_month = if date == month.last_day() { month.end_month() } else { month.first_month() }
   if end_month >= @end_month() { return self }

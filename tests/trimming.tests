@@ -35,3 +35,10 @@ test "a trimmed triangle can grow again" {
   quarters.add_diagonal(period("2026-Q2"), [6, 6])
   expect quarters == ones("2026-02", 5).coarsened(:quarter)
 }
+
+test "a late start is still partial after all of it is trimmed and added again" {
+  var quarters = ones("2026-02", 4).coarsened(:quarter).through(period("2025"))
+  expect quarters.size() == 0
+  quarters.add_diagonal(period("2026-Q1"), [3])
+  expect quarters.at_origin_age(period("2026-Q1"), 0) == :partial(3)
+}
