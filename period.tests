@@ -11,6 +11,7 @@ test "every period reads back, and lies between its neighbors with no gap" {
   for number in 0..120_000 / grain.months {
     period = Period { grain, number }
     expect Period.parse("{period}") == period
+    expect FromText.read<Period>("{period}") == period
     expect Period.containing(period.first_day(), grain) == period
     expect Period.containing(period.last_day(), grain) == period
     expect period.last_day().plus_days(1) == period.plus(1).map(next => next.first_day())

@@ -29,6 +29,11 @@ pub fn money_adds_exactly(a: Usd, b: Usd) -> (Usd, Usd?, Usd?) {
   (Amount.zero<Usd>(), Amount.plus(a, b), Amount.minus(a, b))
 }
 
+// So add_diagonal takes every finite float, and no other.
+pub proof fn valid_floats_are_the_finite_ones(rate: F64) {
+  claim Amount.is_valid(rate) == (-F64.max_value() <= rate <= F64.max_value())
+}
+
 // The laws count in months, by first_month() and end_month(). These tie those to the calendar.
 pub proof fn periods_follow_the_calendar(year: time.Year, quarter: Quarter, month: time.Month) {
   claim has_months(Period.month(year, month), year, month, month)

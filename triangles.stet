@@ -265,6 +265,10 @@ fn Triangle.cell(self, origin: Int, age: Int) -> Cell<T> {
 }
 
 fn Triangle.offset_of(self, given: Period) -> Int fails WrongGrain {
+  claim if fails WrongGrain(wrong) {
+    wrong.expected == @first.grain and wrong.given == given.grain
+  }
+
   if given.grain != @first.grain {
     fail WrongGrain { expected: @first.grain, given: given.grain }
   }

@@ -48,6 +48,14 @@ test "a period of another grain is refused" {
   expect "{wrong}" == "expected a month, but got a year"
 }
 
+test "a triangle of quarters asks for a quarter, even if it's given a shorter period" {
+  quarters = built<Int>("2026-Q1", :increments, [[1]])
+  expect quarters.at_origin_age(period("2026-01"), 0) fails WrongGrain {
+    expected: :quarter,
+    given: :month,
+  }
+}
+
 fn refusal(calendar: Str, values: [Int]) -> Text {
   var triangle = sample()
   triangle.add_diagonal(period(calendar), values) catch BadDiagonal(problem) {

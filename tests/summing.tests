@@ -13,6 +13,7 @@ test "nothing has been observed in an empty triangle" {
 test "a grand total that doesn't fit is a failure" {
   triangle = built<Int>("2025", each(:increments, :running_totals), [[0], [Int.max_value(), 1]])
   expect triangle.grand_total() fails Overflow {}
+  expect "{Overflow {}}" == "an amount is too large for its type"
 }
 
 test "a grand total can be as large as its type allows" {
