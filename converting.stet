@@ -88,9 +88,6 @@ pub fn Triangle.to_increments(self) -> Triangle<T> fails Overflow {
   if @form is :increments { return self }
   var increments = List<List<T>>()
   for calendar, totals in @diagonals {
-    invariant increments.size == calendar
-    invariant every done, diagonal in increments { diagonal.size == done + 1 }
-
     var diagonal = copy totals
     for origin in 0..calendar {
       diagonal[origin] = totals[origin].minus(@diagonals[calendar - 1][origin])

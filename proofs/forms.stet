@@ -74,7 +74,6 @@ internal proof fn total_is_within_magnitude<T: Amount>(
   row_is_within_magnitude(steps, origin, calendar + 1)
   block_magnitudes_join(steps, 0, origin, origin + 1, 0, calendar + 1)
   block_magnitudes_join(steps, 0, origin + 1, steps.size(), 0, calendar + 1)
-  block_magnitudes_join_in_time(steps, 0, steps.size(), 0, calendar + 1, steps.size())
 }
 
 // Coarsening both forms of a triangle gives both forms of one coarse triangle.
@@ -166,8 +165,5 @@ proof fn nothing_comes_before_age_zero<T: Amount>(
 
   claim steps.block_sum(from, to, 0, until) == 0
 
-  if until > 0 {
-    nothing_comes_before_age_zero(steps, from, to, until - 1)
-    prove steps.strip_sum(from, to, until - 1) == 0
-  }
+  if until > 0 { nothing_comes_before_age_zero(steps, from, to, until - 1) }
 }

@@ -56,7 +56,6 @@ proof fn cells_agree<T: Amount>(fine: Triangle<T>, coarse: Triangle<T>, count: I
   if count > 0 {
     from = fine.periods_before(coarse.first, count - 1)
     cells_agree(fine, coarse, count - 1, calendar)
-    strips_join(fine, from, to, until - 1)
     blocks_join(fine, from, to, since, until)
   }
 }

@@ -19,6 +19,8 @@ proof fn sum_so_far_is_within_magnitude<T: Amount>(
 
   block_is_within_magnitude(triangle, origins.from, origins.to, since, calendar)
   strip_is_within_magnitude(triangle, origins.from, origin + 1, calendar)
+
+  // The rest of the strip, and then the later strips, can only add to the magnitude.
   strip_magnitudes_join(triangle, origins.from, origin + 1, origins.to, calendar)
   block_magnitudes_join_in_time(triangle, origins.from, origins.to, since, calendar + 1, until)
 }
@@ -49,7 +51,6 @@ proof fn block_is_within_magnitude<T: Amount>(
 
   if until > since {
     block_is_within_magnitude(triangle, from, to, since, until - 1)
-    strip_is_within_magnitude(triangle, from, to, until - 1)
   }
 }
 
@@ -99,7 +100,6 @@ proof fn block_magnitudes_join<T: Amount>(
 
   if until > since {
     block_magnitudes_join(triangle, from, middle, to, since, until - 1)
-    strip_magnitudes_join(triangle, from, middle, to, until - 1)
   }
 }
 
@@ -116,6 +116,7 @@ proof fn part_is_within_magnitude<T: Amount>(
 
   claim triangle.magnitude_in(origins.from, origins.to, since, until) <= triangle.magnitude()
 
+  // Cutting off the later and earlier periods, and then the other origins, can only lose magnitude.
   block_magnitudes_join_in_time(triangle, 0, triangle.size(), 0, until, triangle.size())
   block_magnitudes_join_in_time(triangle, 0, triangle.size(), 0, since, until)
   block_magnitudes_join(triangle, 0, origins.to, triangle.size(), since, until)
