@@ -73,25 +73,50 @@ its quarter or year is unfinished, and the first row is partial if the triangle 
 through one. A cell with no observed part is still future.
 
 ## What's proved
-These are proved for triangles of Int, of any size. The laws about several calls are in proved.stet.
+The proofs hold for triangles of any size. The laws about several calls are in proved.stet.
+
+**For Ints, Decimals and floats**
 - Any two of origin, age and calendar period find the same cell. Rows, columns and diagonals list
   those same cells.
-- A cell has a value exactly when it's inside the triangle and its calendar period has been added.
-- An added diagonal reads back as it was given, and no other cell changes. A refused one changes
-  nothing.
+- A cell has an amount exactly when it's inside the triangle and its calendar period has been added.
+  Its `value()` is none if it's partial, future or outside.
+- An added diagonal reads back as it was given, and no other cell changes. The next diagonal is
+  accepted if it has a finite value for each origin and doesn't follow an unfinished period.
+- A refused diagonal changes nothing. The reason that's given is true, and names the right period.
+- Converting leaves each cell observed, partial or future, as it was.
+- Trimming to a date or a period leaves a cell as it was if the months that its diagonal counts had
+  ended by then, and otherwise makes it future.
+- A coarse cell has an amount exactly when one of its parts has, and is then partial exactly when
+  one of its parts isn't fully observed.
+- A month, quarter or year begins and ends on the calendar's days for it.
+- No call on a triangle panics, short of running out of memory. That leaves out printing.
+
+**For Ints and Decimals**, whose sums are exact. A unit is 1 for an Int, and 0.01 for a `Decimal(2)`.
 - Converting to running totals and back, or the other way round, gives the same triangle. A
-  conversion fails only if one of its answers doesn't fit in an Int.
-- Trimming to a date leaves a cell as it was if the months that its diagonal counts had ended by
-  then, and otherwise makes it future.
-- Each coarse cell has the exact amount of its parts, and the grand total stays the same. Coarsening
-  can't overflow while every amount is within 10^16 of zero.
-- A coarse cell has a value exactly when one of its parts has, and is then partial exactly when one
-  of its parts isn't fully observed.
+  conversion fails only if one of its answers doesn't fit.
+- Each coarse cell has the exact amount of its parts, and the grand total is the exact sum.
+- Neither coarsening nor converting changes the grand total, if both totals can be had.
+- Converting and then coarsening gives the same triangle as the other order, if neither overflows.
+- If the cells add up to less than 2^63 units with their signs ignored, nothing overflows in
+  coarsening, or in the grand total before or after it. That's so for every triangle whose amounts
+  are within 10^9 units of zero. If the cells are increments, their running totals and the grand
+  total of those can be had too.
+- Coarsening itself also can't overflow while every amount is within 10^16 units of zero.
 
-Only tested: Decimals and floats, reading and printing periods and their dates, `through`, printed
-tables, which reason a refused diagonal gets, and that the grand total is the same in both forms.
-The tests also compare a triangle with a plain list of events, through random series of calls.
-Floats round as they're added, so their conversions and totals needn't be exact.
+These are proved once, for any type that counts in whole units. Int and `Decimal(2)` are proved to
+be such types. The other Decimals share `Decimal(2)`'s code, and have no proof of their own.
 
-Indexes and offsets that aren't proved to be in range are checked at run time. So are the year,
-month and quarter that you pass to `Period.month` and the like, which panic if they're out of range.
+**For floats**, a running total is the previous one plus the increment, and an increment is the
+difference of two totals, each rounded as F64 rounds it. A conversion fails only if one of those
+isn't finite. Floats round, so a round trip needn't be exact, and two grand totals may differ.
+
+**Only tested**
+- The amounts in a coarse cell or a grand total of floats, and when those overflow.
+- Parsing and printing periods, printed tables, and the wording of failures.
+- Which reason a refused diagonal gets if several are true.
+
+The tests also compare triangles of Ints, Decimals and floats with a plain list of events, through
+random series of calls.
+
+**Checked at run time** are the year, month and quarter that you pass to `Period.month` and the
+like, and the number in a Period that you build yourself. They panic if they're out of range.
