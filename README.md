@@ -79,7 +79,8 @@ The proofs hold for triangles of any size. The laws about several calls are in p
 - Any two of origin, age and calendar period find the same cell. Rows, columns and diagonals list
   those same cells.
 - A cell has an amount exactly when it's inside the triangle and its calendar period has been added.
-  Its `value()` is none if it's partial, future or outside.
+  Its `value()` is none exactly when it's partial, future or outside, and only coarsening makes a
+  cell partial.
 - An added diagonal reads back as it was given, and no other cell changes. The next diagonal is
   accepted if it has a finite value for each origin and doesn't follow an unfinished period.
 - A refused diagonal changes nothing. The reason that's given is true, and names the right period.
@@ -91,7 +92,7 @@ The proofs hold for triangles of any size. The laws about several calls are in p
 - A month, quarter or year begins and ends on the calendar's days for it.
 - No call on a triangle panics, short of running out of memory. That leaves out printing.
 
-**For Ints and Decimals**, whose sums are exact. A unit is 1 for an Int, and 0.01 for a `Decimal(2)`.
+**For Ints and Decimals**, whose sums are exact. A unit is 1 in an Int, and 0.01 in a `Decimal(2)`.
 - Converting to running totals and back, or the other way round, gives the same triangle. A
   conversion fails only if one of its answers doesn't fit.
 - Each coarse cell has the exact amount of its parts, and the grand total is the exact sum.

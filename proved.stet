@@ -89,6 +89,22 @@ pub proof fn only_the_past_has_values<T: Amount>(triangle: Triangle<T>, origin: 
   claim if cell.value() is not none { is_inside and is_past }
 }
 
+// A new triangle's observations begin with its first period, and an added diagonal counts all of
+// its own. So only coarsening makes a cell partial.
+pub proof fn a_fully_covered_cell_is_observed<T: Amount>(
+  triangle: Triangle<T>,
+  origin: Period,
+  calendar: Period,
+) {
+  require origin.grain == triangle.first.grain and calendar.grain == triangle.first.grain
+
+  spec is_covered = origin.number <= calendar.number
+    and triangle.first_month() <= origin.first_month()
+    and calendar.end_month() <= triangle.end_month()
+
+  claim (triangle.at_origin_calendar(origin, calendar).value() is not none) == is_covered
+}
+
 // The new period reads as it was given, and every other cell reads as it did.
 pub fn adding_changes_one_diagonal<T: Amount>(
   edit triangle: Triangle<T>,

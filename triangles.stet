@@ -92,6 +92,7 @@ Triangle is Equal
 // Makes an empty triangle, whose periods are all as long as `first`.
 pub fn Triangle.new(first: Period, form: Form) -> Triangle<T> {
   claim result.first == first and result.form == form and result.size() == 0
+  claim result.first_month() == first.first_month()
 
   Triangle { first, form, diagonals: [], missing_at_start: 0, missing_at_end: 0 }
 }
@@ -129,6 +130,7 @@ pub fn Triangle.add_diagonal(edit self, calendar: Period, values: [T])
   claim if fails { identical(self, old self) }
   claim identical(self, Triangle { ..old self, diagonals: @diagonals })
   claim if succeeds { identical(@diagonals, old @diagonals + [values]) }
+  claim if succeeds { @end_month() == calendar.end_month() }
 
   offset = @offset_of(calendar)
   if offset < 0 { fail BadDiagonal.before_start(@first) }
