@@ -85,6 +85,14 @@ test "a coarse cell that doesn't fit is a failure" {
   expect triangle.coarsened(:quarter) fails Overflow {}
 }
 
+// This only holds numbers up to about 9.22.
+type Tokens = Decimal(18)
+
+test "only a coarse cell has to fit, and not each sum of its parts" {
+  quarters = built<Tokens>("2026-01", :increments, [[5], [5, -4]]).coarsened(:quarter)
+  expect quarters.at_origin_age(period("2026-Q1"), 0) == :partial(6)
+}
+
 type Usd = Decimal(2)
 
 test "decimals and floats coarsen too" {

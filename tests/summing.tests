@@ -23,9 +23,26 @@ test "a grand total can be as large as its type allows" {
   expect built<Int>("2025", :running_totals, [[most], [most - 2, 2]]).grand_total() == most
 }
 
-test "a sum on the way that doesn't fit is a failure, even if the total would" {
-  expect built<Int>("2025", :increments, [[Int.max_value()], [1, -1]])
-    .grand_total() fails Overflow {}
+test "only the grand total has to fit, and not each sum on the way to it" {
+  most = Int.max_value()
+  expect built<Int>("2025", :increments, [[most], [1, -1]]).grand_total() == most
+
+  largest = F64.max_value()
+  expect built<F64>("2025", :increments, [[largest], [largest, -largest]]).grand_total() == largest
+}
+
+test "coarsening keeps a grand total that fits, though it changes the order of the amounts" {
+  most = Int.max_value()
+  months = built<Int>("2026-03", :increments, [[most], [0, -1], [1, 0, 0]])
+  expect months.grand_total() == most
+  expect months.coarsened(:quarter).grand_total() == most
+}
+
+test "converting keeps a grand total that fits, though it changes the order of the amounts" {
+  most = Int.max_value()
+  steps = built<Int>("2026-01", :increments, [[most], [0, 0], [0, 0, -1], [0, 1, 0, 0]])
+  expect steps.grand_total() == most
+  expect steps.to_running_totals().grand_total() == most
 }
 
 test "a grand total of floats is never infinite" {
