@@ -22,6 +22,15 @@ pub trait Amount: Plain + Equal + Shown {
 
 pub spec fn fits(units: Int) -> Bool { Int.min_value() <= units <= Int.max_value() }
 
+// Whether a type counts in whole units. The laws about exact sums are for such types.
+pub spec fn is_whole<T: Amount>() -> Bool {
+  T.is_exact and every value: T { fits(value.exact_units()) } and every a: T {
+    every b: T {
+      if a.exact_units() == b.exact_units() { identical(a, b) }
+    }
+  }
+}
+
 pub spec fn is_exactly<T: Amount>(answer: T?, units: Int) -> Bool {
   if answer is some(value) { value.exact_units() == units } else { not fits(units) }
 }

@@ -7,6 +7,7 @@ part of triangles
 // first.
 pub fn Triangle.coarsened(self, grain: Grain) -> Triangle<T> fails TooFine | Overflow {
   claim (fails TooFine) == (grain.months < @first.grain.months)
+  claim if is_whole<T>() and fails Overflow { @has_oversized_cell(grain) }
   claim if T.is_exact and @has_modest_amounts() { never (fails Overflow) }
   claim if T.is_exact and amount.fits(@magnitude()) { never (fails Overflow) }
   claim if succeeds { result.first.grain == grain and result.form == @form }
@@ -84,6 +85,14 @@ pub spec fn Triangle.is_summed_from(self, fine: Triangle<T>) -> Bool {
     every origin in 0..=calendar {
       @units_at(origin, calendar) == fine.coarse_units(@first, origin, calendar)
     }
+  }
+}
+
+// Whether the exact amount of some cell of a coarser grain is too large for its type.
+pub spec fn Triangle.has_oversized_cell(self, grain: Grain) -> Bool {
+  first = Period { grain, number: @first_month() / grain.months }
+  any calendar in 0..@size() {
+    any origin in 0..=calendar { not amount.fits(@coarse_units(first, origin, calendar)) }
   }
 }
 

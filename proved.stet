@@ -1,17 +1,8 @@
 // The package's laws, stated with the calls that a user makes. Nothing here is part of a build.
 // A law about a Triangle<T> is proved for any type that keeps Amount's claims.
 import time
-import ./amount
+import ./amount { is_whole }
 import ./triangles { Amount, Cell, Grain, Period, Quarter, Triangle }
-
-// Whether a type counts in whole units. The laws about exact sums are for such types.
-pub spec fn is_whole<T: Amount>() -> Bool {
-  T.is_exact and every value: T { amount.fits(value.exact_units()) } and every a: T {
-    every b: T {
-      if a.exact_units() == b.exact_units() { identical(a, b) }
-    }
-  }
-}
 
 type Usd = Decimal(2)
 
@@ -153,10 +144,8 @@ pub proof fn increments_and_back_is_exact<T: Amount>(triangle: Triangle<T>) {
 pub proof fn running_totals_keep_the_grand_total<T: Amount>(steps: Triangle<T>) {
   require is_whole<T>() and steps.form is :increments
 
-  claim if steps.to_running_totals() returns totals
-      and steps.grand_total() returns before
-      and totals.grand_total() returns after {
-    after == before
+  claim if steps.to_running_totals() returns totals and steps.grand_total() returns total {
+    totals.grand_total() == total
   }
 
   // None of those calls can fail while the increments' sum fits with their signs ignored.
@@ -178,14 +167,12 @@ pub proof fn running_totals_keep_the_grand_total<T: Amount>(steps: Triangle<T>) 
 pub proof fn increments_keep_the_grand_total<T: Amount>(totals: Triangle<T>) {
   require is_whole<T>() and totals.form is :running_totals
 
-  claim if totals.to_increments() returns steps
-      and totals.grand_total() returns before
-      and steps.grand_total() returns after {
-    after == before
+  claim if totals.to_increments() returns steps and totals.grand_total() returns total {
+    steps.grand_total() == total
   }
 
   increments_and_back_is_exact(totals)
-  if totals.to_increments() returns steps { running_totals_keep_the_grand_total(steps) }
+  if totals.to_increments() returns steps { triangles.forms_have_one_total(steps, totals) }
 }
 
 // Converting leaves each cell observed, partial, future or outside, as it was.
@@ -283,6 +270,15 @@ pub proof fn trimming_to_a_period_keeps_what_was_known<T: Amount>(
   spec is_known = min(calendar.end_month(), triangle.end_month()) <= last.end_month()
 
   claim identical(after, if is_known or before is :outside { before } else { :future })
+}
+
+// Whoever has a grand total still has it after coarsening, however large the amounts are.
+pub proof fn coarsening_keeps_the_grand_total<T: Amount>(fine: Triangle<T>, grain: Grain) {
+  require is_whole<T>()
+
+  claim if fine.coarsened(grain) returns coarse and fine.grand_total() returns total {
+    coarse.grand_total() == total
+  }
 }
 
 // None of the three calls can fail while the amounts' sum fits with their signs ignored.

@@ -5,6 +5,7 @@ part of triangles
 // diagonal, so it's the same in either form.
 pub fn Triangle.grand_total(self) -> T fails Overflow {
   claim if T.is_exact and succeeds { result.exact_units() == @total_units() }
+  claim if is_whole<T>() { succeeds == amount.fits(@total_units()) }
   claim if T.is_exact and amount.fits(@total_magnitude()) { succeeds }
 
   whole = Span { from: 0, to: @size() }

@@ -5,7 +5,7 @@
 
 pub module
 
-import ./amount
+import ./amount { is_whole }
 import ./failures
 import ./period
 
