@@ -16,8 +16,8 @@
 3. Adding a diagonal never changes what I've already recorded, and a refused one changes nothing.
 4. With whole numbers, converting to running totals and back gives exactly what I started with.
 5. Trimming shows what was known at that date: nothing later leaks in, and nothing earlier changes.
-6. With whole numbers, coarsening keeps the grand total. I can have both totals, however large the
-   triangle is, unless my amounts are too large to add up.
+6. With whole numbers, coarsening keeps the grand total. If I had a total before, I have the same
+   one after. A total or a coarse cell is refused only if it doesn't itself fit in its type.
 7. A coarse cell is marked partial exactly when one of its parts is unobserved.
 
 ## Other rules
@@ -29,5 +29,3 @@
 - A cell with a negative age, or an origin before the first, is `:outside` and not future.
 - If a diagonal has several floats that aren't finite, its refusal names the oldest one's origin.
 - The grand total of an empty triangle is 0.
-- A grand total or a coarse cell fails with `Overflow` if a sum on the way to it doesn't fit, even
-  where later negative amounts would have brought it back.

@@ -60,8 +60,8 @@ the other calls return a new value. Each takes time in proportion to the cells t
 | `grand_total()` | Adds up all the increments, or the latest diagonal of running totals. |
 
 A cell's `value()` is none unless it's fully observed, and `value_so_far()` accepts a partial one
-too. A sum that doesn't fit fails with `Overflow`. Reading or adding with a period of another grain
-fails with `WrongGrain`.
+too. A call fails with `Overflow` if a total or a cell that it would return doesn't fit its type.
+Reading or adding with a period of another grain fails with `WrongGrain`.
 
 A period is `Period.month(2026, 3)`, `Period.quarter(2026, 1)` or `Period.year(2026)`, in the years
 0 to 9999. For outside input, use `Period.parse("2026-Q1")` or `Period.containing(date, :month)`.
@@ -96,7 +96,8 @@ The proofs hold for triangles of any size. The laws about several calls are in p
 - Converting to running totals and back, or the other way round, gives the same triangle. A
   conversion fails only if one of its answers doesn't fit.
 - Each coarse cell has the exact amount of its parts, and the grand total is the exact sum.
-- Neither coarsening nor converting changes the grand total, if both totals can be had.
+  They overflow only if that cell or that total doesn't fit, whatever the order of the amounts.
+- A triangle that has a grand total has the same one once it's been coarsened or converted.
 - Converting and then coarsening gives the same triangle as the other order, if neither overflows.
 - If the cells add up to less than 2^63 units with their signs ignored, nothing overflows in
   coarsening, or in the grand total before or after it. That's so for every triangle whose amounts

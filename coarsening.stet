@@ -8,8 +8,8 @@ part of triangles
 pub fn Triangle.coarsened(self, grain: Grain) -> Triangle<T> fails TooFine | Overflow {
   claim (fails TooFine) == (grain.months < @first.grain.months)
   claim if is_whole<T>() and fails Overflow { @has_oversized_cell(grain) }
-  claim if T.is_exact and @has_modest_amounts() { never (fails Overflow) }
-  claim if T.is_exact and amount.fits(@magnitude()) { never (fails Overflow) }
+  claim if is_whole<T>() and @has_modest_amounts() { never (fails Overflow) }
+  claim if is_whole<T>() and amount.fits(@magnitude()) { never (fails Overflow) }
   claim if succeeds { result.first.grain == grain and result.form == @form }
   claim if succeeds {
     result.first_month() == @first_month() and result.end_month() == @end_month()
@@ -17,7 +17,6 @@ pub fn Triangle.coarsened(self, grain: Grain) -> Triangle<T> fails TooFine | Ove
 
   claim if T.is_exact and succeeds { result.is_summed_from(self) }
   claim if T.is_exact and succeeds { result.total_units() == @total_units() }
-  claim if T.is_exact and succeeds { result.total_magnitude() <= @total_magnitude() }
 
   if grain.months < @first.grain.months { fail TooFine { grain: @first.grain, wanted: grain } }
   first = Period { grain, number: @first_month() / grain.months }
@@ -50,6 +49,7 @@ pub fn Triangle.coarsened(self, grain: Grain) -> Triangle<T> fails TooFine | Ove
       }
 
       proof part_is_within_magnitude(self, spans[origin], spans[calendar])
+      proof modest_part_fits(self, spans[origin], spans[calendar])
       diagonal.push(@amount_in(spans[origin], spans[calendar]))
     }
 
@@ -65,10 +65,6 @@ pub fn Triangle.coarsened(self, grain: Grain) -> Triangle<T> fails TooFine | Ove
   }
 
   prove if T.is_exact { coarse.total_units() == @total_units() } by { totals_agree(self, coarse) }
-  prove if T.is_exact { coarse.total_magnitude() <= @total_magnitude() } by {
-    magnitude_never_grows(self, coarse)
-  }
-
   coarse
 }
 

@@ -287,6 +287,8 @@ pub proof fn both_grand_totals_can_be_had_and_agree<T: Amount>(fine: Triangle<T>
   require amount.fits(fine.magnitude())
 
   claim fine.coarsened(grain).grand_total() == fine.grand_total()
+
+  coarsening_keeps_the_grand_total(fine, grain)
 }
 
 // That covers a triangle of any size whose amounts are within a billion units of zero.

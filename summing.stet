@@ -6,9 +6,10 @@ part of triangles
 pub fn Triangle.grand_total(self) -> T fails Overflow {
   claim if T.is_exact and succeeds { result.exact_units() == @total_units() }
   claim if is_whole<T>() { succeeds == amount.fits(@total_units()) }
-  claim if T.is_exact and amount.fits(@total_magnitude()) { succeeds }
+  claim if is_whole<T>() and amount.fits(@magnitude()) { succeeds }
 
   whole = Span { from: 0, to: @size() }
+  proof part_is_within_magnitude(self, whole, whole)
   @amount_in(whole, whole)
 }
 
@@ -19,43 +20,30 @@ data Span { from: Size, to: Size } where from <= to
 // Running totals already include the earlier periods, so only the last period's are added.
 fn Triangle.amount_in(self, origins: Span, calendars: Span) -> T fails Overflow {
   require calendars.to <= @size()
-  spec is_safe = T.is_exact
-    and @has_modest_amounts()
-    and origins.to - origins.from <= 12
-    and calendars.to - calendars.from <= 12
-  spec magnitude = @magnitude_in(origins.from, origins.to, calendars.from, calendars.to)
-  claim if is_safe { succeeds }
-  claim if T.is_exact and amount.fits(magnitude) { succeeds }
-  claim if T.is_exact and succeeds {
-    result.exact_units() == @units_in(origins.from, origins.to, calendars.from, calendars.to)
-  }
+  spec units = @units_in(origins.from, origins.to, calendars.from, calendars.to)
+  claim if is_whole<T>() { succeeds == amount.fits(units) }
+  claim if T.is_exact and succeeds { result.exact_units() == units }
 
   since = if @form is :increments { calendars.from } else { max(calendars.from, calendars.to - 1) }
-  var sum = T.zero()
+  var sum = Tally<T>.new()
   for calendar in since..calendars.to {
-    invariant if is_safe { is_at_most(sum.exact_units(), 12 * (calendar - since)) }
+    invariant sum.pieces.size <= 1 + calendar * period.calendar_months
     invariant if T.is_exact {
-      sum.exact_units() == @block_sum(origins.from, origins.to, since, calendar)
+      sum.units() == @block_sum(origins.from, origins.to, since, calendar)
     }
 
-    spec before = sum.exact_units()
+    spec before = sum.units()
     for origin in origins.from..origins.to {
-      invariant if is_safe {
-        is_at_most(sum.exact_units() - before, origin - origins.from)
-      }
-
+      invariant sum.pieces.size <= 1 + calendar * period.calendar_months + min(origin, calendar + 1)
       invariant if T.is_exact {
-        sum.exact_units() == before + @strip_sum(origins.from, origin, calendar)
+        sum.units() == before + @strip_sum(origins.from, origin, calendar)
       }
 
-      proof sum_so_far_is_within_magnitude(self, origins, since, calendars.to, origin, calendar)
-      if origin <= calendar {
-        sum = sum.plus(@diagonals[calendar][origin]) else fail Overflow {}
-      }
+      if origin <= calendar { sum.add(@diagonals[calendar][origin]) }
     }
   }
 
-  sum
+  sum.total() else fail Overflow {}
 }
 
 // Whether every amount is within 10^16 units of zero. A year's cell has at most 144 parts, and that
@@ -104,16 +92,6 @@ pub spec fn Triangle.strip_sum(self, from: Int, to: Int, calendar: Int) -> Int {
 
 // A magnitude is a sum that ignores the amounts' signs, so no sum of some of them can exceed it.
 pub spec fn Triangle.magnitude(self) -> Int { @block_magnitude(0, @size(), 0, @size()) }
-
-// The magnitude of just those cells that the grand total adds up.
-pub spec fn Triangle.total_magnitude(self) -> Int { @magnitude_in(0, @size(), 0, @size()) }
-
-pub spec fn Triangle.magnitude_in(self, from: Int, to: Int, since: Int, until: Int) -> Int {
-  match @form {
-    :increments => @block_magnitude(from, to, since, until)
-    :running_totals => if since < until { @strip_magnitude(from, to, until - 1) } else { 0 }
-  }
-}
 
 pub spec fn Triangle.block_magnitude(self, from: Int, to: Int, since: Int, until: Int) -> Int {
   decreases until - since

@@ -8,6 +8,7 @@ pub module
 import ./amount { is_whole }
 import ./failures
 import ./period
+import ./tally { Tally }
 
 part coarsening, converting, printing, summing, trimming
 part proofs/forms, proofs/grand_total, proofs/magnitude

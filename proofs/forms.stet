@@ -18,7 +18,6 @@ internal proof fn forms_have_one_total<T: Amount>(steps: Triangle<T>, totals: Tr
   require totals.is_totals_of(steps)
 
   claim totals.total_units() == steps.total_units()
-  claim totals.total_magnitude() <= steps.total_magnitude()
 
   if steps.size() > 0 { strip_is_block(steps, totals, 0, steps.size(), steps.size()) }
 }
@@ -34,13 +33,10 @@ proof fn strip_is_block<T: Amount>(
   decreases to - from
 
   claim totals.strip_sum(from, to, until - 1) == steps.block_sum(from, to, 0, until)
-  claim totals.strip_magnitude(from, to, until - 1) <= steps.block_magnitude(from, to, 0, until)
 
   if to > from {
     strip_is_block(steps, totals, from, to - 1, until)
     block_gains_a_row(steps, from, to, until)
-    row_is_within_magnitude(steps, to - 1, until)
-    block_magnitudes_join(steps, from, to - 1, to, 0, until)
   }
 }
 

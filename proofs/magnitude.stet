@@ -1,30 +1,6 @@
 // Why a sum can't overflow while the magnitude of its cells fits.
 part of triangles
 
-// The sum of a block, up to and including one cell, is no further from zero than its magnitude.
-proof fn sum_so_far_is_within_magnitude<T: Amount>(
-  triangle: Triangle<T>,
-  origins: Span,
-  since: Int,
-  until: Int,
-  origin: Int,
-  calendar: Int,
-) {
-  require origins.from <= origin < origins.to and since <= calendar < until
-
-  spec sum = triangle.block_sum(origins.from, origins.to, since, calendar)
-    + triangle.strip_sum(origins.from, origin + 1, calendar)
-
-  claim max(sum, -sum) <= triangle.block_magnitude(origins.from, origins.to, since, until)
-
-  block_is_within_magnitude(triangle, origins.from, origins.to, since, calendar)
-  strip_is_within_magnitude(triangle, origins.from, origin + 1, calendar)
-
-  // The rest of the strip, and then the later strips, can only add to the magnitude.
-  strip_magnitudes_join(triangle, origins.from, origin + 1, origins.to, calendar)
-  block_magnitudes_join_in_time(triangle, origins.from, origins.to, since, calendar + 1, until)
-}
-
 proof fn strip_is_within_magnitude<T: Amount>(
   triangle: Triangle<T>,
   from: Int,
@@ -52,20 +28,6 @@ proof fn block_is_within_magnitude<T: Amount>(
   if until > since {
     block_is_within_magnitude(triangle, from, to, since, until - 1)
   }
-}
-
-proof fn strip_magnitudes_join<T: Amount>(
-  triangle: Triangle<T>,
-  from: Int,
-  middle: Int,
-  to: Int,
-  calendar: Int,
-) {
-  require from <= middle <= to
-
-  claim triangle.strip_magnitude(from, to, calendar)
-    == triangle.strip_magnitude(from, middle, calendar)
-      + triangle.strip_magnitude(middle, to, calendar)
 }
 
 proof fn block_magnitudes_join_in_time<T: Amount>(
@@ -103,7 +65,7 @@ proof fn block_magnitudes_join<T: Amount>(
   }
 }
 
-// Any block has at most the magnitude of the whole triangle.
+// No block's amount is further from zero than the magnitude of the whole triangle.
 proof fn part_is_within_magnitude<T: Amount>(
   triangle: Triangle<T>,
   origins: Span,
@@ -113,8 +75,12 @@ proof fn part_is_within_magnitude<T: Amount>(
 
   spec since = calendars.from
   spec until = calendars.to
+  spec units = triangle.units_in(origins.from, origins.to, since, until)
 
-  claim triangle.magnitude_in(origins.from, origins.to, since, until) <= triangle.magnitude()
+  claim max(units, -units) <= triangle.magnitude()
+
+  block_is_within_magnitude(triangle, origins.from, origins.to, since, until)
+  strip_is_within_magnitude(triangle, origins.from, origins.to, until - 1)
 
   // Cutting off the later and earlier periods, and then the other origins, can only lose magnitude.
   block_magnitudes_join_in_time(triangle, 0, triangle.size(), 0, until, triangle.size())
@@ -123,64 +89,49 @@ proof fn part_is_within_magnitude<T: Amount>(
   block_magnitudes_join(triangle, 0, origins.from, origins.to, since, until)
 }
 
-// Parts of opposite signs may cancel in a coarse cell, but nothing is counted twice. The argument
-// goes by cells and then by bands, as the one in grand_total.stet does.
-proof fn magnitude_never_grows<T: Amount>(fine: Triangle<T>, coarse: Triangle<T>) {
-  require coarse.form == fine.form and coarse.is_summed_from(fine)
-  require fine.periods_before(coarse.first, 0) == 0
-  require fine.periods_before(coarse.first, coarse.size()) == fine.size()
+// A coarse cell has at most 12 origins and 12 calendar periods.
+proof fn modest_part_fits<T: Amount>(triangle: Triangle<T>, origins: Span, calendars: Span) {
+  require origins.to - origins.from <= 12 and calendars.to - calendars.from <= 12
 
-  claim coarse.total_magnitude() <= fine.total_magnitude()
+  claim if triangle.has_modest_amounts() {
+    amount.fits(triangle.units_in(origins.from, origins.to, calendars.from, calendars.to))
+  }
 
-  if fine.form is :increments {
-    bands_never_grow(fine, coarse, coarse.size())
-  } else if coarse.size() > 0 {
-    cells_never_grow(fine, coarse, coarse.size(), coarse.size() - 1)
+  if triangle.has_modest_amounts() {
+    modest_strip_is_bounded(triangle, origins.from, origins.to, calendars.to - 1)
+    modest_block_is_bounded(triangle, origins, calendars.from, calendars.to)
   }
 }
 
-proof fn bands_never_grow<T: Amount>(fine: Triangle<T>, coarse: Triangle<T>, count: Int) {
-  require fine.form is :increments and coarse.is_summed_from(fine) and 0 <= count <= coarse.size()
-  require fine.periods_before(coarse.first, 0) == 0
-  require fine.periods_before(coarse.first, coarse.size()) == fine.size()
-  decreases count
+proof fn modest_block_is_bounded<T: Amount>(
+  triangle: Triangle<T>,
+  origins: Span,
+  since: Int,
+  until: Int,
+) {
+  require triangle.has_modest_amounts() and origins.to - origins.from <= 12 and since <= until
+  decreases until - since
 
-  claim coarse.block_magnitude(0, coarse.size(), 0, count)
-    <= fine.block_magnitude(0, fine.size(), 0, fine.periods_before(coarse.first, count))
+  claim is_at_most(triangle.block_sum(origins.from, origins.to, since, until), 12 * (until - since))
 
-  if count > 0 {
-    since = fine.periods_before(coarse.first, count - 1)
-    until = fine.periods_before(coarse.first, count)
-    bands_never_grow(fine, coarse, count - 1)
-    cells_never_grow(fine, coarse, coarse.size(), count - 1)
-    block_magnitudes_join_in_time(fine, 0, fine.size(), 0, since, until)
+  if until > since {
+    modest_block_is_bounded(triangle, origins, since, until - 1)
+    modest_strip_is_bounded(triangle, origins.from, origins.to, until - 1)
   }
 }
 
-proof fn cells_never_grow<T: Amount>(
-  fine: Triangle<T>,
-  coarse: Triangle<T>,
-  count: Int,
+proof fn modest_strip_is_bounded<T: Amount>(
+  triangle: Triangle<T>,
+  from: Int,
+  to: Int,
   calendar: Int,
 ) {
-  require coarse.is_summed_from(fine) and 0 <= calendar < coarse.size() and count >= 0
-  require fine.periods_before(coarse.first, 0) == 0
-  decreases count
+  require triangle.has_modest_amounts() and from <= to
+  decreases to - from
 
-  spec since = fine.periods_before(coarse.first, calendar)
-  spec until = fine.periods_before(coarse.first, calendar + 1)
-  spec to = fine.periods_before(coarse.first, count)
+  claim is_at_most(triangle.strip_sum(from, to, calendar), to - from)
 
-  claim coarse.strip_magnitude(0, count, calendar) <= fine.magnitude_in(0, to, since, until)
-
-  if count > 0 {
-    from = fine.periods_before(coarse.first, count - 1)
-    cells_never_grow(fine, coarse, count - 1, calendar)
-    strip_magnitudes_join(fine, 0, from, to, until - 1)
-    block_magnitudes_join(fine, 0, from, to, since, until)
-    strip_is_within_magnitude(fine, from, to, until - 1)
-    block_is_within_magnitude(fine, from, to, since, until)
-  }
+  if to > from { modest_strip_is_bounded(triangle, from, to - 1, calendar) }
 }
 
 // Even the whole calendar of months has only 7,200,060,000 cells.
