@@ -90,7 +90,8 @@ The proofs hold for triangles of any size. The laws about several calls are in p
 - A coarse cell has an amount exactly when one of its parts has, and is then partial exactly when
   one of its parts isn't fully observed.
 - A month, quarter or year begins and ends on the calendar's days for it.
-- No call on a triangle panics, short of running out of memory. That leaves out printing.
+- No call on a triangle panics, short of running out of memory. That leaves out printing. A program
+  that says `must not panic` can make these calls, which test/importer.sh tries.
 
 **For Ints and Decimals**, whose sums are exact. A unit is 1 in an Int, and 0.01 in a `Decimal(2)`.
 - Converting to running totals and back, or the other way round, gives the same triangle. A

@@ -6,6 +6,7 @@ part of triangles
 // coarse cell is partial if any of its parts is future, or has an origin before this triangle's
 // first.
 pub fn Triangle.coarsened(self, grain: Grain) -> Triangle<T> fails TooFine | Overflow {
+  claim never panics
   claim (fails TooFine) == (grain.months < @first.grain.months)
   claim if is_whole<T>() and fails Overflow { @has_oversized_cell(grain) }
   claim if is_whole<T>() and @has_modest_amounts() { never (fails Overflow) }

@@ -3,6 +3,7 @@ part of triangles
 
 // Returns a triangle in which each cell is its group's total up to that age.
 pub fn Triangle.to_running_totals(self) -> Triangle<T> fails Overflow {
+  claim never panics
   claim if succeeds { result.form is :running_totals and result.has_shape_of(self) }
   claim if @form is :running_totals { succeeds and identical(result, self) }
   claim if T.is_exact and @form is :increments {
@@ -54,6 +55,7 @@ pub fn Triangle.to_running_totals(self) -> Triangle<T> fails Overflow {
 
 // Returns a triangle in which each cell is what its group's total changed by at that age.
 pub fn Triangle.to_increments(self) -> Triangle<T> fails Overflow {
+  claim never panics
   claim if succeeds { result.form is :increments and result.has_shape_of(self) }
   claim if @form is :increments { succeeds and identical(result, self) }
   claim if T.is_exact and @form is :running_totals {

@@ -430,6 +430,7 @@ pub proof fn a_coarse_value_comes_from_a_part<T: Amount>(
 }
 
 // The other claims are about calls that return or fail. This shows that there's no other ending.
+// Each method also claims it for itself, since that's what an importer's `must not panic` reads.
 pub fn no_call_panics<T: Amount>(
   edit triangle: Triangle<T>,
   period: Period,

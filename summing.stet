@@ -4,6 +4,7 @@ part of triangles
 // Returns the total of all that has been observed. For running totals that's the sum of the latest
 // diagonal, so it's the same in either form.
 pub fn Triangle.grand_total(self) -> T fails Overflow {
+  claim never panics
   claim if T.is_exact and succeeds { result.exact_units() == @total_units() }
   claim if is_whole<T>() { succeeds == amount.fits(@total_units()) }
   claim if is_whole<T>() and amount.fits(@magnitude()) { succeeds }

@@ -103,6 +103,7 @@ pub fn Triangle.size(self) -> Size { @diagonals.size }
 
 // Returns the last calendar period that was added.
 pub fn Triangle.latest(self) -> Period? {
+  claim never panics
   claim result == if @size() == 0 { none } else { @first.plus(@size() - 1) }
 
   if @diagonals.is_empty() { none } else { @period_at(@size() - 1) }
@@ -110,6 +111,7 @@ pub fn Triangle.latest(self) -> Period? {
 
 // Returns the origins, oldest first. They're also the calendar periods that have been added.
 pub fn Triangle.origins(self) -> List<Period> {
+  claim never panics
   claim result.size == @size() and every at, origin in result { @first.plus(at) == origin }
 
   List.filled_by(@size(), offset => @period_at(offset))
@@ -119,6 +121,7 @@ pub fn Triangle.origins(self) -> List<Period> {
 // last value is for the group that began in this period. The values are in the triangle's form.
 pub fn Triangle.add_diagonal(edit self, calendar: Period, values: [T])
     fails WrongGrain | BadDiagonal {
+  claim never panics
   claim succeeds
     == (calendar.grain == @first.grain
       and calendar.number == @first.number + (old self).size()
@@ -175,6 +178,7 @@ pub spec fn Triangle.is_true_reason(
 }
 
 pub fn Triangle.at_origin_age(self, origin: Period, age: Int) -> Cell<T> fails WrongGrain {
+  claim never panics
   claim fails == (origin.grain != @first.grain)
 
   // This ties the claims about sums, which speak of what's stored, to what a caller reads.
@@ -188,6 +192,7 @@ pub fn Triangle.at_origin_age(self, origin: Period, age: Int) -> Cell<T> fails W
 
 pub fn Triangle.at_origin_calendar(self, origin: Period, calendar: Period) -> Cell<T>
     fails WrongGrain {
+  claim never panics
   claim fails == (origin.grain != @first.grain or calendar.grain != @first.grain)
 
   start = @offset_of(origin)
@@ -195,6 +200,7 @@ pub fn Triangle.at_origin_calendar(self, origin: Period, calendar: Period) -> Ce
 }
 
 pub fn Triangle.at_age_calendar(self, age: Int, calendar: Period) -> Cell<T> fails WrongGrain {
+  claim never panics
   claim fails == (calendar.grain != @first.grain)
   claim if succeeds {
     (result is :outside) == (age < 0 or calendar.number - age < @first.number)
@@ -206,6 +212,7 @@ pub fn Triangle.at_age_calendar(self, age: Int, calendar: Period) -> Cell<T> fai
 
 // Follows one group, with an entry for each age in 0..size(), including those still in its future.
 pub fn Triangle.row(self, origin: Period) -> List<Entry<T>> fails WrongGrain {
+  claim never panics
   claim fails == (origin.grain != @first.grain)
   claim if succeeds { result.size == @size() and @holds(result) }
   claim if succeeds {
@@ -219,6 +226,7 @@ pub fn Triangle.row(self, origin: Period) -> List<Entry<T>> fails WrongGrain {
 // Compares the groups at one age, with an entry for each origin, including those that are too
 // young.
 pub fn Triangle.column(self, age: Int) -> List<Entry<T>> {
+  claim never panics
   claim result.size == @size() and @holds(result)
   claim every at, entry in result {
     entry.origin.number == @first.number + at and entry.age == age
@@ -230,6 +238,7 @@ pub fn Triangle.column(self, age: Int) -> List<Entry<T>> {
 // Reads one calendar period, with an entry for each of the triangle's origins that isn't later than
 // it. They're in the order that add_diagonal takes.
 pub fn Triangle.diagonal(self, calendar: Period) -> List<Entry<T>> fails WrongGrain {
+  claim never panics
   claim fails == (calendar.grain != @first.grain)
   claim if succeeds {
     result.size == max(0, min(@size(), calendar.number - @first.number + 1)) and @holds(result)

@@ -6,6 +6,7 @@ import time
 // Returns the triangle as it stood at the end of a day. A diagonal is kept only if all that it
 // counts had happened by then, and the others are future again. A later date changes nothing.
 pub fn Triangle.as_of(self, date: time.Date) -> Triangle<T> {
+  claim never panics
   claim result.first == @first and result.form == @form
   claim result.size() <= @size() and identical(result.diagonals, @diagonals[..result.size()])
 
@@ -34,4 +35,8 @@ pub fn Triangle.as_of(self, date: time.Date) -> Triangle<T> {
 }
 
 // Returns the triangle as it stood at the end of a period, which may be of any grain.
-pub fn Triangle.through(self, last: Period) -> Triangle<T> { @as_of(last.last_day()) }
+pub fn Triangle.through(self, last: Period) -> Triangle<T> {
+  claim never panics
+
+  @as_of(last.last_day())
+}
