@@ -86,7 +86,7 @@ The proofs hold for triangles of any size. The laws about several calls are in p
 - A refused diagonal changes nothing. The reason that's given is true, and names the right period.
 - Converting leaves each cell observed, partial or future, as it was.
 - Trimming to a date or a period leaves a cell as it was if the months that its diagonal counts had
-  ended by then, and otherwise makes it future.
+  ended by then, and otherwise makes it future. The form and the first period stay as they were.
 - A coarse cell has an amount exactly when one of its parts has, and is then partial exactly when
   one of its parts isn't fully observed.
 - A month, quarter or year begins and ends on the calendar's days for it.

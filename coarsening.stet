@@ -8,6 +8,7 @@ part of triangles
 pub fn Triangle.coarsened(self, grain: Grain) -> Triangle<T> fails TooFine | Overflow {
   claim never panics
   claim (fails TooFine) == (grain.months < @first.grain.months)
+  claim if fails TooFine(refusal) { refusal.grain == @first.grain and refusal.wanted == grain }
   claim if is_whole<T>() and fails Overflow { @has_oversized_cell(grain) }
   claim if is_whole<T>() and @has_modest_amounts() { never (fails Overflow) }
   claim if is_whole<T>() and amount.fits(@magnitude()) { never (fails Overflow) }

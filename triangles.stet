@@ -130,6 +130,10 @@ pub fn Triangle.add_diagonal(edit self, calendar: Period, values: [T])
       and values.all(value => value.is_valid()))
 
   claim (fails WrongGrain) == (calendar.grain != @first.grain)
+  claim if fails WrongGrain(wrong) {
+    wrong.expected == @first.grain and wrong.given == calendar.grain
+  }
+
   claim if fails BadDiagonal(reason) { @is_true_reason(reason, calendar, values) }
   claim if fails { identical(self, old self) }
   claim identical(self, Triangle { ..old self, diagonals: @diagonals })

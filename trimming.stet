@@ -37,6 +37,7 @@ pub fn Triangle.as_of(self, date: time.Date) -> Triangle<T> {
 // Returns the triangle as it stood at the end of a period, which may be of any grain.
 pub fn Triangle.through(self, last: Period) -> Triangle<T> {
   claim never panics
+  claim result.first == @first and result.form == @form and result.first_month() == @first_month()
 
   @as_of(last.last_day())
 }

@@ -49,7 +49,12 @@ test "a period of another grain is refused" {
 }
 
 test "a triangle of quarters asks for a quarter, even if it's given a shorter period" {
-  quarters = built<Int>("2026-Q1", :increments, [[1]])
+  var quarters = built<Int>("2026-Q1", :increments, [[1]])
+  expect quarters.add_diagonal(period("2026-04"), [1, 2]) fails WrongGrain {
+    expected: :quarter,
+    given: :month,
+  }
+
   expect quarters.at_origin_age(period("2026-01"), 0) fails WrongGrain {
     expected: :quarter,
     given: :month,

@@ -77,6 +77,7 @@ test "the same grain changes nothing, and a finer one is refused" {
   years = sample().coarsened(:year)
   expect years.coarsened(:year) == years
   expect years.coarsened(:quarter) fails TooFine { grain: :year, wanted: :quarter }
+  expect ones("2026-Q1", 1).coarsened(:month) fails TooFine { grain: :quarter, wanted: :month }
   expect "{TooFine { grain: :year, wanted: :quarter }}" == "a year can't be split into quarters"
 }
 

@@ -13,6 +13,13 @@ test "a period of any grain can be the last" {
   expect sample().through(period(each("2025-Q4", "2025"))) == sample().through(period("2025-12"))
 }
 
+test "trimmed running totals are still running totals" {
+  totals = sample().to_running_totals()
+  expected = built<Int>("2025-11", :running_totals, [[10], [15, 20]])
+  expect totals.through(period("2025-12")) == expected
+  expect totals.as_of(date("2026-01-15")) == expected
+}
+
 test "a month counts from its last day" {
   expect ones("2024-01", 4).as_of(date("2024-02-28")) == ones("2024-01", 1)
   expect ones("2024-01", 4).as_of(date("2024-02-29")) == ones("2024-01", 2)
