@@ -106,8 +106,8 @@ The proofs hold for triangles of any size. The laws about several calls are in p
   total of those can be had too.
 - Coarsening itself also can't overflow while every amount is within 10^16 units of zero.
 
-These are proved once, for any type that counts in whole units. Int and `Decimal(2)` are proved to
-be such types. The other Decimals share `Decimal(2)`'s code, and have no proof of their own.
+These are proved once, for any type that counts in whole units. Int, and each Decimal from
+`Decimal(0)` to `Decimal(18)`, are proved to be such types.
 
 **For floats**, a running total is the previous one plus the increment, and an increment is the
 difference of two totals, each rounded as F64 rounds it. A conversion fails only if one of those
