@@ -39,6 +39,19 @@ test "text that isn't a period is refused" {
   expect Period.parse(text) is none
 }
 
+test "a near miss is only read if it's how another period prints" {
+  printed = each("2026", "2026-03", "2026-12", "2026-Q1")
+  for at in 0..=printed.size {
+    for piece in ["", "0", "1", "5", "Q", "q", "-", "+", "_", " ", "\n", "２"] {
+      inserted = "{printed[..at]}{piece}{printed[at..]}"
+      replaced = "{printed[..at]}{piece}{printed[min(at + 1, printed.size)..]}"
+      for text in [inserted, replaced] {
+        if Period.parse(text) is some(period) { expect "{period}" == text }
+      }
+    }
+  }
+}
+
 test "a quarter follows the calendar" {
   expect Period.quarter(2024, 2).first_day() == time.Date.of(2024, 4, 1)
   expect Period.quarter(2024, 2).last_day() == time.Date.of(2024, 6, 30)

@@ -1,4 +1,4 @@
-import triangles { Amount, Overflow, Triangle }
+import triangles { Amount, Form, Grain, Overflow, Triangle }
 import ./helpers { built, period, sample }
 
 test "the grand total is the same in either form" {
@@ -70,3 +70,27 @@ test "50 years of months have one grand total, in each form and grain" {
   expect_total_of_50_years<Usd>(0.07, 12_621)
   expect_total_of_50_years<F64>(0.25, 45_075.0)
 }
+
+// The model's floats never round. Here at most 36 amounts, each under 2^25, have sums under 2^30.
+// So each addition is off by at most 2^-24, and all the rounding together by less than 0.00001.
+test "floats that round stay close to the exact amounts of money" (
+  cents: [[i32; 8]; 8],
+  form: Form,
+  grain: Grain,
+) {
+  prices =
+    List.filled_by(8, calendar => cents[calendar][..calendar + 1].map(count => Usd.units(count)))
+  floats = prices.map(diagonal => diagonal.map(price => F64(price)))
+  exact = built<Usd>("2025-11", form, prices).coarsened(grain)
+  rounded = built<F64>("2025-11", form, floats).coarsened(grain)
+  expect is_close(rounded.grand_total(), exact.grand_total())
+  for calendar in exact.origins() {
+    for entry in exact.diagonal(calendar) {
+      expect entry.cell.value_so_far() is some(price)
+        and rounded.at_origin_age(entry.origin, entry.age).value_so_far() is some(float)
+        and is_close(float, price)
+    }
+  }
+}
+
+fn is_close(float: F64, price: Usd) -> Bool { (float - F64(price)).abs() < 0.00001 }
