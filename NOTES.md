@@ -9,6 +9,9 @@
   age 1 of the first quarter.
 - **Can a past cell be missing?** No. The spec names only the future as unobserved, and running
   totals couldn't be converted back exactly across a hole. A diagonal has a value for every group.
+- **Can I add a period that hasn't finished?** No. An added diagonal is taken to count all of its
+  period, so a quarter's figures to date would read as observed. Add the months, and coarsen. The
+  alternative is a call that adds a partial diagonal, and says how far it goes.
 
 ## Rules that must always hold
 1. A cell's calendar period is its origin plus its age, and any two of them find the same cell.
@@ -23,7 +26,8 @@
 ## Other rules
 - Periods are calendar months, quarters and years. There are no weeks, terms or fiscal years.
 - Amounts may be negative, so a running total may fall.
-- To correct a diagonal, trim the triangle to the period before, and add the rest again.
+- To correct a diagonal, trim the triangle to the period before, and add the rest again. If the
+  latest is partial, correct the finer triangle and coarsen it again, or it would lose its mark.
 - Trimming never splits a diagonal. Quarters trimmed to 15 May end with the first quarter, so trim
   the months and then coarsen to get a partial second one.
 - A cell with a negative age, or an origin before the first, is `:outside` and not future.

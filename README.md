@@ -44,13 +44,14 @@ origin      0     1
 A `.` is the future, and a `*` marks a partial cell. demo/main.stet is a longer program, with money.
 
 ## The calls
-A `Triangle<T>` holds Ints, any Decimal type, or finite F64s. Only `add_diagonal` changes one, and
-the other calls return a new value. Each takes time in proportion to the cells that it reads.
+A `Triangle<T>` holds Ints, any Decimal type without a `where`, or finite F64s. Only `add_diagonal`
+changes one, and the other calls return a new value. Each takes time in proportion to the cells that
+it reads.
 
 | Call | What it does |
 |-|-|
 | `Triangle<T>.new(first, form)` | Makes an empty triangle of `:increments` or `:running_totals`, whose periods are as long as `first`. |
-| `add_diagonal(calendar, values)` | Records the next period. It fails with `BadDiagonal` for a repeated or skipped period, the wrong number of values, a NaN or an infinity, or a period that follows an unfinished one. |
+| `add_diagonal(calendar, values)` | Records the whole of the next period. It fails with `BadDiagonal` for a repeated or skipped period, the wrong number of values, a NaN or an infinity, or a period that follows an unfinished one. |
 | `at_origin_age`, `at_origin_calendar`, `at_age_calendar` | Return the cell at those two coordinates. |
 | `row(origin)`, `column(age)`, `diagonal(calendar)` | Read by group, by age or by calendar period, future cells included. Each entry has `origin`, `age`, `calendar()` and `cell`. |
 | `first`, `form`, `size()`, `latest()`, `origins()` | Say what the triangle covers. |
@@ -70,7 +71,8 @@ It has `plus(count)`, `first_day()` and `last_day()`.
 **Coarsening** sends each cell to the coarse cell that holds its origin and its calendar period. So
 what March's group did in April is at age 1 of the first quarter. The latest diagonal is partial if
 its quarter or year is unfinished, and the first row is partial if the triangle starts partway
-through one. A cell with no observed part is still future.
+through one. That row stays partial in any diagonals that you add later. A cell with no observed
+part is still future.
 
 ## What's proved
 The proofs hold for triangles of any size. The laws about several calls are in proved.stet.
@@ -79,8 +81,8 @@ The proofs hold for triangles of any size. The laws about several calls are in p
 - Any two of origin, age and calendar period find the same cell. Rows, columns and diagonals list
   those same cells.
 - A cell has an amount exactly when it's inside the triangle and its calendar period has been added.
-  Its `value()` is none exactly when it's partial, future or outside, and only coarsening makes a
-  cell partial.
+  Its `value()` is none exactly when it's partial, future or outside. Only a triangle that has been
+  coarsened has partial cells.
 - An added diagonal reads back as it was given, and no other cell changes. The next diagonal is
   accepted if it has a finite value for each origin and doesn't follow an unfinished period.
 - A refused diagonal changes nothing. The reason that's given is true, and names the right period.

@@ -49,3 +49,12 @@ test "a late start is still partial after all of it is trimmed and added again" 
   quarters.add_diagonal(period("2026-Q1"), [3])
   expect quarters.at_origin_age(period("2026-Q1"), 0) == :partial(3)
 }
+
+test "an added diagonal counts all of its period, even in place of a partial one" {
+  var quarters = ones("2026-01", 4).coarsened(:quarter)
+  expect quarters.at_origin_age(period("2026-Q2"), 0) == :partial(1)
+
+  quarters = quarters.through(period("2026-Q1"))
+  quarters.add_diagonal(period("2026-Q2"), [9, 6])
+  expect quarters.at_origin_age(period("2026-Q2"), 0) == :observed(6)
+}
