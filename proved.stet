@@ -218,6 +218,7 @@ pub proof fn increments_keep_the_grand_total<T: Amount>(totals: Triangle<T>) {
     steps.grand_total() == total
   }
 
+  // The increments convert back to these totals, so the argument for the other direction applies.
   increments_and_back_is_exact(totals)
   if totals.to_increments() returns steps { triangles.forms_have_one_total(steps, totals) }
 }

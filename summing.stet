@@ -28,6 +28,7 @@ fn Triangle.amount_in(self, origins: Span, calendars: Span) -> T fails Overflow 
   since = if @form is :increments { calendars.from } else { max(calendars.from, calendars.to - 1) }
   var sum = Tally<T>.new()
   for calendar in since..calendars.to {
+    // A cell adds at most one piece, so the tally can't outgrow a list.
     invariant sum.pieces.size <= 1 + calendar * period.calendar_months
     invariant if T.is_exact {
       sum.units() == @block_sum(origins.from, origins.to, since, calendar)

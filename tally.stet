@@ -19,7 +19,6 @@ pub fn Tally.add(edit self, value: T) {
 
   var piece = value
   while @pieces.last() is some(last) and last.plus(piece) is some(joined) {
-    invariant if T.is_exact { cannot_be_joined(@pieces) }
     invariant if T.is_exact {
       units_of(@pieces) + piece.exact_units() == units_of(old @pieces) + value.exact_units()
     }

@@ -98,7 +98,6 @@ proof fn modest_part_fits<T: Amount>(triangle: Triangle<T>, origins: Span, calen
   }
 
   if triangle.has_modest_amounts() {
-    modest_strip_is_bounded(triangle, origins.from, origins.to, calendars.to - 1)
     modest_block_is_bounded(triangle, origins, calendars.from, calendars.to)
   }
 }
@@ -114,24 +113,7 @@ proof fn modest_block_is_bounded<T: Amount>(
 
   claim is_at_most(triangle.block_sum(origins.from, origins.to, since, until), 12 * (until - since))
 
-  if until > since {
-    modest_block_is_bounded(triangle, origins, since, until - 1)
-    modest_strip_is_bounded(triangle, origins.from, origins.to, until - 1)
-  }
-}
-
-proof fn modest_strip_is_bounded<T: Amount>(
-  triangle: Triangle<T>,
-  from: Int,
-  to: Int,
-  calendar: Int,
-) {
-  require triangle.has_modest_amounts() and from <= to
-  decreases to - from
-
-  claim is_at_most(triangle.strip_sum(from, to, calendar), to - from)
-
-  if to > from { modest_strip_is_bounded(triangle, from, to - 1, calendar) }
+  if until > since { modest_block_is_bounded(triangle, origins, since, until - 1) }
 }
 
 // Even the whole calendar of months has only 7,200,060,000 cells.
