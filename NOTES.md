@@ -1,17 +1,13 @@
 # Notes
 
 ## Open questions
-- **Is a group partial if the triangle starts in the middle of it?** Months that start in February
-  say nothing of the group that began in January, so the whole first quarter's row is marked
-  partial. If nothing began in January, start the triangle there, with zeros.
-- **What is a coarse cell's age?** The spec keeps calendar = origin + age, so it counts calendar
-  quarters or years, and not months since each group began. What March's group did in April is at
-  age 1 of the first quarter.
-- **Can a past cell be missing?** No. The spec names only the future as unobserved, and running
-  totals couldn't be converted back exactly across a hole. A diagonal has a value for every group.
-- **Can I add a period that hasn't finished?** No. An added diagonal is taken to count all of its
-  period, so a quarter's figures to date would read as observed. Add the months, and coarsen. The
-  alternative is a call that adds a partial diagonal, and says how far it goes.
+- **How many groups count at an age where I give my own factor?** As many as without it, so I can
+  still see how much evidence I overruled. The alternative is 0, since none of them was used.
+- **Does an amount to come that's too large refuse the whole forecast?** No, only that amount and the
+  sum to come, when I ask for them. It may rest on a partial cell, and the estimates mustn't.
+- **Does a partial cell whose running total is too large refuse the forecast?** Yes, as any running
+  total does, though no factor or estimate would use it. The alternative is to refuse only an amount
+  to come that needs it.
 
 ## Rules that must always hold
 1. A cell's calendar period is its origin plus its age, and any two of them find the same cell.
@@ -22,8 +18,18 @@
 6. With whole numbers, coarsening keeps the grand total. If I had a total before, I have the same
    one after. A total or a coarse cell is refused only if it doesn't itself fit in its type.
 7. A coarse cell is marked partial exactly when one of its parts is unobserved.
+8. An estimate never passes for an observation. A forecast's observed cells are exactly the
+   triangle's, and no factor or estimated cell depends on a partial cell's amount.
+9. With whole numbers, both forms give the same forecast: a group's increments add up exactly to its
+   running totals.
+10. Forecasting leaves the triangle unchanged, never panics, and takes time in proportion to the
+    forecast's cells.
 
 ## Other rules
+- A late start leaves the first coarse row partial. If nothing began in January, start the months
+  there anyway, with zeros.
+- No past cell is missing: a diagonal has a value for every group.
+- An unfinished period can't be added, since it would read as observed. Add its months, and coarsen.
 - Periods are calendar months, quarters and years. There are no weeks, terms or fiscal years.
 - Amounts may be negative, so a running total may fall.
 - To correct a diagonal, trim the triangle to the period before, and add the rest again. If the
@@ -33,3 +39,14 @@
 - A cell with a negative age, or an origin before the first, is `:outside` and not future.
 - If a diagonal has several floats that aren't finite, its refusal names the oldest one's origin.
 - The grand total of an empty triangle is 0.
+- Only a group whose cells at both ages are fully observed counts toward a factor, even if they're
+  zero. With a window, the count that I read is of the groups inside it.
+- My own factor may be zero or negative. The one that it replaces isn't worked out, so it can't be
+  too large.
+- If several choices are bad, the window is refused first. Next is the first own factor that isn't
+  finite or has a negative or repeated age, and then the first that's beyond the final age.
+- An estimate is worked out in floats, so an exact half may fall to either side: 45 times 0.7 is just
+  under 31.5, and gives 31. But factors of 1 leave even the largest total exactly as it is.
+- With floats, a factor is also refused as too large if one of its two sums is.
+- An estimated increment that doesn't fit refuses the forecast, even if both of its totals fit.
+- An origin that the triangle doesn't have has no amount to come, and isn't named as left out.
