@@ -18,6 +18,9 @@ pub trait Amount: Plain + Equal + Shown {
 
   minus(self, other: Self) -> Self? uses nothing
     claim if Self.is_exact { is_exactly(result, @exact_units() - other.exact_units()) }
+
+  // The nearest float to the number of units. A float's is itself.
+  float_units(self) -> F64 uses nothing
 }
 
 pub spec fn fits(units: Int) -> Bool { Int.min_value() <= units <= Int.max_value() }
@@ -42,6 +45,7 @@ Int is Amount {
   fn zero() -> Int { 0 }
   fn plus(self, other: Int) -> Int? { @checked_add(other) }
   fn minus(self, other: Int) -> Int? { @checked_sub(other) }
+  fn float_units(self) -> F64 { F64(self) }
 }
 
 every Decimal is Amount {
@@ -51,6 +55,7 @@ every Decimal is Amount {
   fn zero() -> Self { 0 }
   fn plus(self, other: Self) -> Self? { Self.units(try @units.checked_add(other.units)) }
   fn minus(self, other: Self) -> Self? { Self.units(try @units.checked_sub(other.units)) }
+  fn float_units(self) -> F64 { F64(@units) }
 }
 
 F64 is Amount {
@@ -58,6 +63,7 @@ F64 is Amount {
   spec fn exact_units(self) -> Int { 0 }  // No claim uses this.
   fn is_valid(self) -> Bool { @is_finite() }
   fn zero() -> F64 { 0.0 }
+  fn float_units(self) -> F64 { self }
 
   fn plus(self, other: F64) -> F64? {
     claim is_unless_infinite(result, self + other)

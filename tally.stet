@@ -41,6 +41,10 @@ pub fn Tally.total(self) -> T? {
   if @pieces is [total] { total } else { none }
 }
 
+// The total's units as a float, even if it's too large for the type. The pieces all have one sign,
+// so rounding can't cancel them, and this is zero only if the total is.
+pub fn Tally.float_units(self) -> F64 { @pieces.sum(piece => piece.float_units()) }
+
 // The exact total, however large it is.
 pub spec fn Tally.units(self) -> Int { units_of(@pieces) }
 

@@ -24,3 +24,20 @@ pub fn sample() -> Triangle<Int> {
 pub fn ones(first: Str, size: Size) -> Triangle<Int> {
   built<Int>(first, :increments, List.filled_by(size, offset => List.filled(offset + 1, 1)))
 }
+
+// Builds running totals from a row for each year from 2023.
+pub fn years<T: Amount>(rows: [List<T>]) -> Triangle<T> {
+  diagonals = List.filled_by(rows.size, calendar => {
+    List.filled_by(calendar + 1, origin => rows[origin][calendar - origin])
+  })
+
+  built<T>("2023", :running_totals, diagonals)
+}
+
+pub fn claims_paid() -> Triangle<Int> { years<Int>([[100, 150, 180], [200, 330], [60]]) }
+
+// The running totals by quarter of some months in which every increment is 10.
+pub fn quarters_of_tens(first: Str, months: Size) -> Triangle<Int> {
+  diagonals = List.filled_by(months, offset => List.filled(offset + 1, 10))
+  built<Int>(first, :increments, diagonals).coarsened(:quarter).to_running_totals()
+}

@@ -1,0 +1,38 @@
+// Forecasting what each group will come to.
+part of triangles
+
+import ./projection { Step }
+
+pub type Forecast<T: Amount> { triangle: Triangle<T>, steps: List<Step> }
+
+// Forecasts each group from the way that the older ones grew.
+pub fn Triangle.forecast(self) -> Forecast<T> fails Overflow {
+  totals = @to_running_totals()
+  Forecast { triangle: self, steps: projection.steps_of(totals.observed_rows()) }
+}
+
+// Returns each group's fully observed amounts, from age 0.
+fn Triangle.observed_rows(self) -> List<List<T>> {
+  List.filled_by(@size(), origin => {
+    List.filled_by(@observed_ages(origin), age => @diagonals[origin + age][origin])
+  })
+}
+
+// How many of a group's cells are fully observed. They're always its youngest.
+fn Triangle.observed_ages(self, origin: Size) -> Size {
+  require origin < @size()
+
+  if origin == 0 and @missing_at_start > 0 { return 0 }
+  @size() - origin - if @missing_at_end > 0 { 1 } else { 0 }
+}
+
+// The age at which the forecast's rows end.
+pub fn Forecast.final_age(self) -> Size { @steps.size }
+
+// Returns the factor that takes a group from an age to the next, if there is one.
+pub fn Forecast.factor(self, age: Int) -> F64? { (try @steps.get(age)).factor }
+
+// Returns how many groups count toward the factor at an age.
+pub fn Forecast.groups_counted(self, age: Int) -> Size {
+  if @steps.get(age) is some(step) { step.groups_counted } else { 0 }
+}

@@ -1,0 +1,43 @@
+// The arithmetic of a forecast. It's given each group's fully observed running totals, oldest group
+// first, and never the triangle. So nothing here can depend on a partial cell or on the form.
+import ./amount { Amount }
+import ./failures { Overflow }
+import ./tally { Tally }
+
+// What takes a group from one age to the next.
+pub data Step { factor: F64?, groups_counted: Size }
+
+// There's a step for each age before the final one.
+pub fn steps_of<T: Amount>(observed: [List<T>]) -> List<Step> fails Overflow {
+  var steps = List<Step>()
+  for age in 0..greatest_age(observed) { steps.push(step_at(observed, age)) }
+  steps
+}
+
+fn greatest_age<T: Amount>(observed: [List<T>]) -> Size {
+  var age = 0
+  for totals in observed { age = max(age, totals.size - 1) }
+  age
+}
+
+fn step_at<T: Amount>(observed: [List<T>], age: Size) -> Step fails Overflow {
+  counted = observed.filter_map(totals => (try totals.get(age), try totals.get(age + 1)))
+  Step { factor: ratio_of_sums(counted), groups_counted: counted.size }
+}
+
+// Each pair is a group's total at one age and at the next.
+fn ratio_of_sums<T: Amount>(pairs: [(T, T)]) -> F64? fails Overflow {
+  var before = Tally<T>.new(), after = Tally<T>.new()
+  for (total, next) in pairs {
+    before.add(total)
+    after.add(next)
+  }
+
+  divisor = before.float_units()
+  if divisor == 0.0 { return none }
+  ratio = after.float_units() / divisor
+
+  // An infinite divisor would pass for a factor of 0.
+  if not (divisor.is_finite() and ratio.is_finite()) { fail Overflow {} }
+  ratio
+}
