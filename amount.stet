@@ -21,6 +21,10 @@ pub trait Amount: Plain + Equal + Shown {
 
   // The nearest float to the number of units. A float's is itself.
   float_units(self) -> F64 uses nothing
+
+  // Rounds to the nearest unit, with halves away from zero, unless the type is a float. Returns
+  // none if that's too large for the type.
+  from_float_units(units: F64) -> Self? uses nothing
 }
 
 pub spec fn fits(units: Int) -> Bool { Int.min_value() <= units <= Int.max_value() }
@@ -46,6 +50,7 @@ Int is Amount {
   fn plus(self, other: Int) -> Int? { @checked_add(other) }
   fn minus(self, other: Int) -> Int? { @checked_sub(other) }
   fn float_units(self) -> F64 { F64(self) }
+  fn from_float_units(units: F64) -> Int? { units.round().to_int() }
 }
 
 every Decimal is Amount {
@@ -56,6 +61,7 @@ every Decimal is Amount {
   fn plus(self, other: Self) -> Self? { Self.units(try @units.checked_add(other.units)) }
   fn minus(self, other: Self) -> Self? { Self.units(try @units.checked_sub(other.units)) }
   fn float_units(self) -> F64 { F64(@units) }
+  fn from_float_units(units: F64) -> Self? { Self.units(try units.round().to_int()) }
 }
 
 F64 is Amount {
@@ -64,6 +70,7 @@ F64 is Amount {
   fn is_valid(self) -> Bool { @is_finite() }
   fn zero() -> F64 { 0.0 }
   fn float_units(self) -> F64 { self }
+  fn from_float_units(units: F64) -> F64? { if_finite(units) }
 
   fn plus(self, other: F64) -> F64? {
     claim is_unless_infinite(result, self + other)

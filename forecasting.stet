@@ -3,12 +3,33 @@ part of triangles
 
 import ./projection { Step }
 
-pub type Forecast<T: Amount> { triangle: Triangle<T>, steps: List<Step> }
+pub type Forecast<T: Amount> {
+  triangle: Triangle<T>,
+  steps: List<Step>,
+
+  // Each group's running totals from age 0, whatever the form. The observed ones come first and
+  // then the estimated, and a row ends at the final age or where they become unknown.
+  totals: List<List<T>>,
+}
 
 // Forecasts each group from the way that the older ones grew.
 pub fn Triangle.forecast(self) -> Forecast<T> fails Overflow {
-  totals = @to_running_totals()
-  Forecast { triangle: self, steps: projection.steps_of(totals.observed_rows()) }
+  observed = @to_running_totals().observed_rows()
+  steps = projection.steps_of(observed)
+  totals = observed.map(row => projection.extended(row, steps))
+  if @form is :increments and not @estimated_increments_fit(totals) { fail Overflow {} }
+  Forecast { triangle: self, steps, totals }
+}
+
+// This is checked as a forecast is made, so that reading a cell can't overflow.
+fn Triangle.estimated_increments_fit(self, totals: [List<T>]) -> Bool {
+  for origin, row in totals {
+    for age in max(@observed_ages(origin), 1)..row.size {
+      if row[age].minus(row[age - 1]) is none { return false }
+    }
+  }
+
+  true
 }
 
 // Returns each group's fully observed amounts, from age 0.
@@ -25,6 +46,11 @@ fn Triangle.observed_ages(self, origin: Size) -> Size {
   if origin == 0 and @missing_at_start > 0 { return 0 }
   @size() - origin - if @missing_at_end > 0 { 1 } else { 0 }
 }
+
+pub fn Forecast.form(self) -> Form { @triangle.form }
+
+// Returns the triangle's origins, oldest first.
+pub fn Forecast.origins(self) -> List<Period> { @triangle.origins() }
 
 // The age at which the forecast's rows end.
 pub fn Forecast.final_age(self) -> Size { @steps.size }

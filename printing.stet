@@ -1,4 +1,4 @@
-// How cells and triangles print.
+// How cells, triangles and forecasts print.
 part of triangles
 
 import unicode
@@ -14,21 +14,42 @@ pub Cell<T> is Shown {
   }
 }
 
-// A table with a row for each origin and a column for each age.
+pub ForecastCell<T> is Shown {
+  fn text(self) -> Text {
+    match self {
+      :observed(value) => "{value}"
+      :estimated(value) => "~{value}"
+      :unknown => "?"
+      :outside => "-"
+    }
+  }
+}
+
 pub Triangle<T> is Shown {
   fn text(self) -> Text {
-    var rows: List<List<Text>> = [["origin"]], alignments: List<unicode.Align> = [:left]
-    for age in 0..@size() {
-      rows[0].push("{age}")
-      alignments.push(:right)
-    }
-
-    for offset, origin in @origins() {
-      var row: List<Text> = ["{origin}"]
-      for age in 0..@size() { row.push("{@cell(offset, age)}") }
-      rows.push(row)
-    }
-
-    unicode.format_table(rows, alignments).trim_end()
+    table_of(@origins(), @size(), (origin, age) => "{@cell(origin, age)}")
   }
+}
+
+pub Forecast<T> is Shown {
+  fn text(self) -> Text {
+    table_of(@origins(), @final_age() + 1, (origin, age) => "{@cell(origin, age)}")
+  }
+}
+
+// A table with a row for each origin and a column for each age.
+fn table_of(origins: [Period], ages: Int, cell_text: fn(Int, Int) -> Text) -> Text {
+  var rows: List<List<Text>> = [["origin"]], alignments: List<unicode.Align> = [:left]
+  for age in 0..ages {
+    rows[0].push("{age}")
+    alignments.push(:right)
+  }
+
+  for offset, origin in origins {
+    var row: List<Text> = ["{origin}"]
+    for age in 0..ages { row.push(cell_text(offset, age)) }
+    rows.push(row)
+  }
+
+  unicode.format_table(rows, alignments).trim_end()
 }

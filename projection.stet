@@ -41,3 +41,24 @@ fn ratio_of_sums<T: Amount>(pairs: [(T, T)]) -> F64? fails Overflow {
   if not (divisor.is_finite() and ratio.is_finite()) { fail Overflow {} }
   ratio
 }
+
+// Returns a group's observed totals and then its estimated ones, for as long as there are factors.
+pub fn extended<T: Amount>(observed: [T], steps: [Step]) -> List<T> fails Overflow {
+  latest = observed.last() else return []
+  var totals = copy observed, units = latest.float_units()
+  for step in steps[observed.size - 1..] {
+    factor = step.factor else break
+
+    // The next age goes on from this product, and not from its rounded total.
+    units *= factor
+    totals.push(rounded(units, latest) else fail Overflow {})
+  }
+
+  totals
+}
+
+// A float can't hold every digit of a large total, so one that the factors haven't moved is kept as
+// it is. Otherwise a group that has stopped growing would still have a few units to come.
+fn rounded<T: Amount>(units: F64, latest: T) -> T? {
+  if units == latest.float_units() { latest } else { T.from_float_units(units) }
+}

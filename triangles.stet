@@ -10,7 +10,7 @@ import ./failures
 import ./period
 import ./tally { Tally }
 
-part coarsening, converting, forecasting, printing, summing, trimming
+part coarsening, converting, forecast_cells, forecasting, printing, summing, trimming
 part proofs/forms, proofs/grand_total, proofs/magnitude
 
 pub trait Amount = amount.Amount

@@ -1,9 +1,7 @@
 import triangles { Amount, Forecast, Overflow }
-import ./helpers { built, claims_paid, quarters_of_tens, years }
+import ./helpers { built, claims_paid, huge, quarters_of_tens, years }
 
 type Usd = Decimal(2)
-
-const huge = 6_000_000_000_000_000_000
 
 // Each age's factor and how many groups counted, up to the final age.
 fn factors<T: Amount>(forecast: Forecast<T>) -> List<(F64?, Int)> {

@@ -1,4 +1,4 @@
-import triangles { Amount, Form, Period, Triangle }
+import triangles { Amount, Forecast, Form, Period, Triangle }
 
 pub fn period(text: Str) -> Period { Period.parse(text) else panic("{text} is a period") }
 
@@ -41,3 +41,13 @@ pub fn quarters_of_tens(first: Str, months: Size) -> Triangle<Int> {
   diagonals = List.filled_by(months, offset => List.filled(offset + 1, 10))
   built<Int>(first, :increments, diagonals).coarsened(:quarter).to_running_totals()
 }
+
+// A forecast's rows on one line, parted by slashes.
+pub fn rows_of<T: Amount>(forecast: Forecast<T>) -> Text {
+  forecast.origins()
+    .map(origin => forecast.row(origin).map(entry => "{entry.cell}").join(" "))
+    .join(" / ")
+}
+
+// Two of these don't fit in an Int.
+pub const huge = 6_000_000_000_000_000_000

@@ -1,0 +1,92 @@
+// Reading a forecast's cells, as a triangle's are read.
+part of triangles
+
+// This isn't a Cell, so code that expects observations can't be handed an estimate.
+pub type ForecastCell<T: Amount> =
+  | observed(T)
+  // It's future or partial in the triangle.
+  | estimated(T)
+  // Its group has no fully observed total, a factor is missing, or it's past the final age.
+  | unknown
+  // Its age is negative, or its origin is before the first.
+  | outside
+
+// Returns the amount of a cell that has been observed in full.
+pub fn ForecastCell.value(self) -> T? {
+  if self is :observed(value) { value } else { none }
+}
+
+// Returns the amount of a cell that's observed or estimated.
+pub fn ForecastCell.value_or_estimate(self) -> T? {
+  match self {
+    :observed(value) | :estimated(value) => value
+    :unknown | :outside => none
+  }
+}
+
+// A cell of a forecast's row, column or diagonal, and where it is.
+pub data ForecastEntry<T: Amount> { origin: Period, age: Int, cell: ForecastCell<T> }
+
+// Returns the origin plus the age, which is none only if that's outside the years 0 to 9999.
+pub fn ForecastEntry.calendar(self) -> Period? { @origin.plus(@age) }
+
+pub fn Forecast.at_origin_age(self, origin: Period, age: Int) -> ForecastCell<T> fails WrongGrain {
+  @cell(@triangle.offset_of(origin), age)
+}
+
+pub fn Forecast.at_origin_calendar(self, origin: Period, calendar: Period) -> ForecastCell<T>
+    fails WrongGrain {
+  start = @triangle.offset_of(origin)
+  @cell(start, @triangle.offset_of(calendar) - start)
+}
+
+pub fn Forecast.at_age_calendar(self, age: Int, calendar: Period) -> ForecastCell<T>
+    fails WrongGrain {
+  offset = @triangle.offset_of(calendar)
+  if 0 <= age <= offset { @cell(offset - age, age) } else { :outside }
+}
+
+// Follows one group, with an entry for each age from 0 to the final age.
+pub fn Forecast.row(self, origin: Period) -> List<ForecastEntry<T>> fails WrongGrain {
+  offset = @triangle.offset_of(origin)
+  List.filled_by(@final_age() + 1, age => ForecastEntry { origin, age, cell: @cell(offset, age) })
+}
+
+// Compares the groups at one age, with an entry for each origin.
+pub fn Forecast.column(self, age: Int) -> List<ForecastEntry<T>> {
+  List.filled_by(@triangle.size(), origin => @entry(origin, age))
+}
+
+// Reads one calendar period, with an entry for each of the triangle's origins that isn't later than
+// it, oldest first.
+pub fn Forecast.diagonal(self, calendar: Period) -> List<ForecastEntry<T>> fails WrongGrain {
+  offset = @triangle.offset_of(calendar)
+  if offset < 0 { return [] }
+  List.filled_by(min(offset + 1, @triangle.size()), origin => @entry(origin, offset - origin))
+}
+
+fn Forecast.entry(self, origin: Int, age: Int) -> ForecastEntry<T> {
+  ForecastEntry { origin: @triangle.period_at(origin), age, cell: @cell(origin, age) }
+}
+
+fn Forecast.cell(self, origin: Int, age: Int) -> ForecastCell<T> {
+  match @triangle.cell(origin, age) {
+    :observed(value) => :observed(value)
+    :partial(_) | :future => if @estimate(origin, age) is some(value) {
+      :estimated(value)
+    } else {
+      :unknown
+    }
+    :outside => :outside
+  }
+}
+
+// Returns the estimate, in the triangle's form, for a cell that's partial or future.
+fn Forecast.estimate(self, origin: Int, age: Int) -> T? {
+  totals = try @totals.get(origin)
+  total = try totals.get(age)
+  match @form() {
+    :running_totals => total
+    :increments => total.minus(totals[age - 1]) else panic("a forecast's increments fit")
+  }
+}
