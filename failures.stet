@@ -38,7 +38,27 @@ pub TooFine is Shown {
   fn text(self) -> Text { "a {@grain.name} can't be split into {@wanted.name}s" }
 }
 
-// A sum or a difference didn't fit in the type of the triangle's amounts.
+// Why a forecast's window, or one of the user's own factors, was refused.
+pub type BadChoice =
+  | window_too_small(window: Int)
+  | not_finite(age: Int)
+  | negative_age(age: Int)
+  | repeated_age(age: Int)
+  | beyond_final_age(age: Int)
+
+pub BadChoice is Shown {
+  fn text(self) -> Text {
+    match self {
+      :window_too_small(window) => "a window needs at least 1 group, but got {window}"
+      :not_finite(age) => "the factor for age {age} isn't a finite number"
+      :negative_age(age) => "there can't be a factor for age {age}, which is negative"
+      :repeated_age(age) => "there's more than one factor for age {age}"
+      :beyond_final_age(age) => "the factor for age {age} is beyond the final age"
+    }
+  }
+}
+
+// A sum, a difference, a factor or an estimate didn't fit in its type.
 pub data Overflow {}
 
 pub Overflow is Shown {

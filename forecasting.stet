@@ -1,8 +1,6 @@
 // Forecasting what each group will come to.
 part of triangles
 
-import ./projection { Step }
-
 pub type Forecast<T: Amount> {
   triangle: Triangle<T>,
   steps: List<Step>,
@@ -12,10 +10,13 @@ pub type Forecast<T: Amount> {
   totals: List<List<T>>,
 }
 
-// Forecasts each group from the way that the older ones grew.
-pub fn Triangle.forecast(self) -> Forecast<T> fails Overflow {
+// Forecasts each group from the way that the older ones grew. With a window, each factor comes from
+// only that many groups, the newest that count. An own factor replaces the one at its age, or fills
+// a gap, and one at the final age moves the final age on by one.
+pub fn Triangle.forecast(self, window: Int? = none, own_factors: [OwnFactor] = []) -> Forecast<T>
+    fails BadChoice | Overflow {
   observed = @to_running_totals().observed_rows()
-  steps = projection.steps_of(observed)
+  steps = projection.steps_of(observed, window, own_factors)
   totals = observed.map(row => projection.extended(row, steps))
   if @form is :increments and not @estimated_increments_fit(totals) { fail Overflow {} }
   Forecast { triangle: self, steps, totals }
@@ -58,7 +59,8 @@ pub fn Forecast.final_age(self) -> Size { @steps.size }
 // Returns the factor that takes a group from an age to the next, if there is one.
 pub fn Forecast.factor(self, age: Int) -> F64? { (try @steps.get(age)).factor }
 
-// Returns how many groups count toward the factor at an age.
+// Returns how many groups count toward the factor at an age, within the window if there is one. An
+// own factor doesn't change that.
 pub fn Forecast.groups_counted(self, age: Int) -> Size {
   if @steps.get(age) is some(step) { step.groups_counted } else { 0 }
 }

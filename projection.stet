@@ -1,17 +1,42 @@
 // The arithmetic of a forecast. It's given each group's fully observed running totals, oldest group
 // first, and never the triangle. So nothing here can depend on a partial cell or on the form.
 import ./amount { Amount }
-import ./failures { Overflow }
+import ./failures { BadChoice, Overflow }
 import ./tally { Tally }
+
+// A factor that the user chooses, which takes a group from `age` to the next age.
+pub data OwnFactor { age: Int, factor: F64 }
 
 // What takes a group from one age to the next.
 pub data Step { factor: F64?, groups_counted: Size }
 
 // There's a step for each age before the final one.
-pub fn steps_of<T: Amount>(observed: [List<T>]) -> List<Step> fails Overflow {
-  var steps = List<Step>()
-  for age in 0..greatest_age(observed) { steps.push(step_at(observed, age)) }
-  steps
+pub fn steps_of<T: Amount>(
+  observed: [List<T>],
+  window: Int?,
+  own_factors: [OwnFactor],
+) -> List<Step> fails BadChoice | Overflow {
+  if window is some(size) and size < 1 { fail BadChoice.window_too_small(size) }
+  own = by_age(own_factors)
+  var final_age = greatest_age(observed)
+  while own.has(final_age) { final_age += 1 }
+  if own_factors.first_where(given => given.age > final_age) is some(beyond) {
+    fail BadChoice.beyond_final_age(beyond.age)
+  }
+
+  List.filled_by(final_age, age => step_at(observed, age, window, own.get(age)))
+}
+
+fn by_age(own_factors: [OwnFactor]) -> Map<Int, F64> fails BadChoice {
+  var factors = Map<Int, F64>()
+  for own in own_factors {
+    if not own.factor.is_finite() { fail :not_finite(own.age) }
+    if own.age < 0 { fail :negative_age(own.age) }
+    if factors.has(own.age) { fail :repeated_age(own.age) }
+    factors[own.age] = own.factor
+  }
+
+  factors
 }
 
 fn greatest_age<T: Amount>(observed: [List<T>]) -> Size {
@@ -20,9 +45,11 @@ fn greatest_age<T: Amount>(observed: [List<T>]) -> Size {
   age
 }
 
-fn step_at<T: Amount>(observed: [List<T>], age: Size) -> Step fails Overflow {
-  counted = observed.filter_map(totals => (try totals.get(age), try totals.get(age + 1)))
-  Step { factor: ratio_of_sums(counted), groups_counted: counted.size }
+fn step_at<T: Amount>(observed: [List<T>], age: Size, window: Int?, own_factor: F64?) -> Step
+    fails Overflow {
+  pairs = observed.filter_map(totals => (try totals.get(age), try totals.get(age + 1)))
+  counted = pairs.last_items(window else pairs.size)
+  Step { factor: own_factor else ratio_of_sums(counted), groups_counted: counted.size }
 }
 
 // Each pair is a group's total at one age and at the next.

@@ -8,6 +8,7 @@ pub module
 import ./amount { is_whole }
 import ./failures
 import ./period
+import ./projection { Step }
 import ./tally { Tally }
 
 part coarsening, converting, forecast_cells, forecasting, printing, summing, trimming
@@ -17,8 +18,10 @@ pub trait Amount = amount.Amount
 pub type Grain = period.Grain
 pub type Period = period.Period
 pub type Quarter = period.Quarter
+pub type OwnFactor = projection.OwnFactor
 pub type WrongGrain = failures.WrongGrain
 pub type BadDiagonal = failures.BadDiagonal
+pub type BadChoice = failures.BadChoice
 pub type TooFine = failures.TooFine
 pub type Overflow = failures.Overflow
 
