@@ -8,6 +8,9 @@ pub type Forecast<T: Amount> {
   // Each group's running totals from age 0, whatever the form. The observed ones come first and
   // then the estimated, and a row ends at the final age or where they become unknown.
   totals: List<List<T>>,
+
+  // Each group's latest recorded total up to the final age, partial or not.
+  recorded: List<T>,
 }
 
 // Forecasts each group from the way that the older ones grew. With a window, each factor comes from
@@ -15,11 +18,12 @@ pub type Forecast<T: Amount> {
 // a gap, and one at the final age moves the final age on by one.
 pub fn Triangle.forecast(self, window: Int? = none, own_factors: [OwnFactor] = []) -> Forecast<T>
     fails BadChoice | Overflow {
-  observed = @to_running_totals().observed_rows()
+  running = @to_running_totals()
+  observed = running.observed_rows()
   steps = projection.steps_of(observed, window, own_factors)
   totals = observed.map(row => projection.extended(row, steps))
   if @form is :increments and not @estimated_increments_fit(totals) { fail Overflow {} }
-  Forecast { triangle: self, steps, totals }
+  Forecast { triangle: self, steps, totals, recorded: running.latest_up_to(steps.size) }
 }
 
 // This is checked as a forecast is made, so that reading a cell can't overflow.
@@ -46,6 +50,11 @@ fn Triangle.observed_ages(self, origin: Size) -> Size {
 
   if origin == 0 and @missing_at_start > 0 { return 0 }
   @size() - origin - if @missing_at_end > 0 { 1 } else { 0 }
+}
+
+// Returns each group's latest amount up to an age, partial or not.
+fn Triangle.latest_up_to(self, age: Size) -> List<T> {
+  List.filled_by(@size(), origin => @diagonals[min(origin + age, @size() - 1)][origin])
 }
 
 pub fn Forecast.form(self) -> Form { @triangle.form }

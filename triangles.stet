@@ -11,7 +11,7 @@ import ./period
 import ./projection { Step }
 import ./tally { Tally }
 
-part coarsening, converting, forecast_cells, forecasting, printing, summing, trimming
+part coarsening, converting, forecast_cells, forecasting, printing, summing, to_come, trimming
 part proofs/forms, proofs/grand_total, proofs/magnitude
 
 pub trait Amount = amount.Amount

@@ -1,0 +1,69 @@
+import triangles { Amount, Forecast, Overflow, OwnFactor, WrongGrain }
+import ./helpers { claims_paid, huge, period, quarters_of_tens, rows_of, years }
+
+type Usd = Decimal(2)
+
+// Each group's amount to come, their sum, and the origins that it leaves out.
+fn summary<T: Amount>(forecast: Forecast<T>) -> Text {
+  amounts = forecast.origins()
+    .map(origin => if forecast.to_come(origin) is some(amount) { "{amount}" } else { "?" })
+  sum = forecast.sum_to_come()
+  "{amounts.join(" + ")} = {sum.amount} without {sum.left_out}"
+}
+
+test "the amounts to come are the same in either form" {
+  paid = each(claims_paid(), claims_paid().to_increments())
+  expect summary(paid.forecast()) == "0 + 66 + 55 = 121 without []"
+  expect summary(paid.forecast(window: 9)) == "0 + 66 + 55 = 121 without []"
+  expect summary(paid.forecast(window: 1)) == "0 + 66 + 59 = 125 without []"
+
+  own = [OwnFactor { age: 0, factor: 2.0 }, OwnFactor { age: 2, factor: 1.25 }]
+  expect summary(paid.forecast(own_factors: own)) == "45 + 165 + 120 = 330 without []"
+}
+
+test "what a partial cell has recorded is no longer to come" {
+  expect summary(quarters_of_tens("2026-01", 8).forecast()) == "0 + 30 + ? = 30 without [2026-Q3]"
+  expect summary(quarters_of_tens("2026-02", 11).forecast())
+    == "? + 0 + 90 + 180 = 270 without [2026-Q1]"
+}
+
+test "a group that lacks a factor is left out, until the gap is filled" {
+  paid = years<Int>([[0, 40, 50], [0, 20], [8]])
+  expect summary(paid.forecast()) == "0 + 5 + ? = 5 without [2025]"
+  expect summary(paid.forecast(own_factors: [OwnFactor { age: 0, factor: 3.0 }]))
+    == "0 + 5 + 22 = 27 without []"
+}
+
+test "an empty triangle has nothing to come" {
+  sum = years<Int>([]).forecast().sum_to_come()
+  expect sum.amount == 0 and sum.left_out == []
+}
+
+test "an amount to come may be negative" {
+  expect summary(years<Int>([[8, 4, 2], [8, 4], [5]]).forecast()) == "0 + -2 + -4 = -6 without []"
+  expect summary(years<Usd>([[8, 4], [0.05]]).forecast()) == "0.00 + -0.02 = -0.02 without []"
+  expect summary(years<F64>([[8.0, 4.0], [5.0]]).forecast()) == "0 + -2.5 = -2.5 without []"
+}
+
+test "only the triangle's origins have an amount to come" {
+  forecast = claims_paid().forecast()
+  expect forecast.to_come(period(each("2022", "2026"))) is none
+  expect forecast.to_come(period("2025-01")) fails WrongGrain { expected: :year, given: :month }
+}
+
+test "an amount to come that's too large is refused, and the estimates can still be read" {
+  forecast = years<Int>([[1, -1], [huge]]).forecast()
+  expect rows_of(forecast) == "1 -1 / {huge} ~-{huge}"
+  expect forecast.to_come(period("2023")) == 0
+  expect forecast.to_come(period("2024")) fails Overflow {}
+  expect forecast.sum_to_come() fails Overflow {}
+}
+
+test "the sum to come has to fit, but not each sum on the way to it" {
+  // Every group ends at 0, so it has the opposite of its total to come.
+  own = [OwnFactor { age: 2, factor: 0.0 }]
+  fitting = years<Int>([[huge, huge, huge], [huge, huge], [-huge]]).forecast(own_factors: own)
+  expect fitting.sum_to_come().amount == -huge
+  too_large = years<Int>([[huge, huge, huge], [huge, huge], [0]]).forecast(own_factors: own)
+  expect too_large.sum_to_come() fails Overflow {}
+}
