@@ -1,0 +1,208 @@
+// Compares a forecast with a slow model of the ticket's words. The model reads a triangle's cells
+// as a user would, works each answer out from scratch, and keeps its fractions exact.
+import triangles { Amount, BadChoice, Cell, Forecast, Form, Grain, OwnFactor, Triangle }
+import ./helpers { after, built }
+
+type Usd = Decimal(2)
+
+data Fraction { above: i128, below: i128 }
+
+fn Fraction.float(self) -> F64 { F64(@above) / F64(@below) }
+
+type Age = Int where 0 <= it <= 6
+type Halves = Int where -2 <= it <= 5
+type Window = Int where 1 <= it <= 3
+
+data Own { age: Age, halves: Halves }
+data Model { totals: Triangle<Int>, window: Int?, own: List<Own> }
+
+fn Model.cell(self, origin: Int, age: Int) -> Cell<Int> {
+  @totals.at_origin_age(after(@totals.first, origin), age)
+}
+
+fn Model.final_age(self) -> Int {
+  var final_age = 0
+  for age in 0..@totals.size() {
+    if @totals.column(age).any(entry => entry.cell is :observed(_)) { final_age = age }
+  }
+
+  while @own.any(own => own.age == final_age) { final_age += 1 }
+  final_age
+}
+
+// Returns the factor at an age, and how many groups count.
+fn Model.factor(self, age: Int) -> (Fraction?, Int) {
+  var sums = Fraction { above: 0, below: 0 }, groups = 0
+  for origin in reverse 0..@totals.size() {
+    if @window == groups { break }
+    if @cell(origin, age) is :observed(total) and @cell(origin, age + 1) is :observed(next) {
+      sums = Fraction { above: sums.above + next, below: sums.below + total }
+      groups += 1
+    }
+  }
+
+  if @own.first_where(given => given.age == age) is some(own) {
+    return (Fraction { above: own.halves, below: 2 }, groups)
+  }
+
+  (if sums.below == 0 { none } else { sums }, groups)
+}
+
+// Returns an observed total, or an estimated one before it's rounded.
+fn Model.total(self, origin: Int, age: Int) -> Fraction? {
+  if age < 0 or age > @final_age() { return none }
+  if @cell(origin, age) is :observed(total) { return Fraction { above: total, below: 1 } }
+  before = try @total(origin, age - 1)
+  factor = try @factor(age - 1).0
+  Fraction { above: before.above * factor.above, below: before.below * factor.below }
+}
+
+fn Model.recorded(self, origin: Int) -> Int? {
+  List
+    .filled_by(@final_age() + 1, age => @cell(origin, age))
+    .filter_map(cell => cell.value_so_far())
+    .last()
+}
+
+// The model's whole numbers stand for units of any type.
+trait Modeled: Amount {
+  of_count(count: Int) -> Self uses nothing
+  is_estimate_of(self, exact: Fraction) -> Bool uses nothing
+}
+
+// The ticket asks only for float precision, so an exact half may fall to either side. The halves
+// that floats do hold are tested in estimates.tests.
+fn is_nearest(units: Int, exact: Fraction) -> Bool {
+  2 * (exact.below * units - exact.above).abs() <= exact.below.abs()
+}
+
+Int is Modeled {
+  fn of_count(count: Int) -> Int { count }
+  fn is_estimate_of(self, exact: Fraction) -> Bool { is_nearest(self, exact) }
+}
+
+Usd is Modeled {
+  fn of_count(count: Int) -> Usd { Usd.units(count) }
+  fn is_estimate_of(self, exact: Fraction) -> Bool { is_nearest(@units, exact) }
+}
+
+F64 is Modeled {
+  fn of_count(count: Int) -> F64 { F64(count) }
+  fn is_estimate_of(self, exact: Fraction) -> Bool {
+    (self - exact.float()).abs() <= @abs() * 1e-14
+  }
+}
+
+fn expect_same_cells<T: Modeled>(forecast: Forecast<T>, model: Model) {
+  for origin in -1..=model.totals.size() {
+    for age in -1..=model.final_age() + 2 {
+      cell = forecast.at_origin_age(after(model.totals.first, origin), age)
+      match (model.cell(origin, age), model.total(origin, age)) {
+        (:outside, _) => expect cell == :outside
+        (:observed(total), _) => expect cell == :observed(T.of_count(total))
+        (_, some(exact)) => expect cell is :estimated(total) and total.is_estimate_of(exact)
+        (_, none) => expect cell == :unknown
+      }
+    }
+  }
+}
+
+fn expect_same_factors<T: Modeled>(forecast: Forecast<T>, model: Model) {
+  expect forecast.final_age() == model.final_age()
+  for age in -1..=model.final_age() + 1 {
+    (factor, groups) = model.factor(age)
+    expect forecast.factor(age) == factor.map(exact => exact.float())
+    expect forecast.groups_counted(age) == groups
+  }
+}
+
+// `totals` is the forecast of running totals, whose cells have been compared with the model's.
+fn expect_same_to_come<T: Modeled>(forecast: Forecast<T>, totals: Forecast<T>, model: Model) {
+  var sum: T? = T.zero()
+  finals = totals.column(model.final_age())
+  for offset, entry in finals {
+    recorded = T.of_count(model.recorded(offset) else panic("every group has a cell at age 0"))
+    expected = entry.cell.value_or_estimate()?.minus(recorded)
+    expect forecast.to_come(entry.origin) == expected
+    if expected is some(amount) { sum = sum?.plus(amount) }
+  }
+
+  expect sum == forecast.sum_to_come().amount
+  expect forecast.sum_to_come().left_out
+    == finals.filter(entry => entry.cell is :unknown).map(entry => entry.origin)
+}
+
+fn expect_differences<T: Modeled>(forecast: Forecast<T>, totals: Forecast<T>, steps: Triangle<T>) {
+  for origin in totals.origins() {
+    row = totals.row(origin)
+    for age, entry in forecast.row(origin) {
+      match row[age].cell {
+        :observed(_) => expect entry.cell is :observed(step)
+          and steps.at_origin_age(origin, age) == :observed(step)
+        :estimated(total) => expect entry.cell is :estimated(step)
+          and row[age - 1].cell.value_or_estimate() is some(before)
+          and total.minus(before) == step
+        :unknown | :outside => expect entry.cell == row[age].cell
+      }
+    }
+  }
+}
+
+type Count = Int where -3 <= it <= 9
+type Months = Int where 0 <= it <= 15
+type Start = january | february | march
+type OwnFactors = List<Own> where it.size <= 3
+
+data Case {
+  cells: [[Count; 15]; 15],
+  months: Months,
+  start: Start,
+  is_quarterly: Bool,
+  window: Window?,
+  own: OwnFactors,
+}
+
+// There are at most six groups, so that the model's fractions fit in an i128.
+fn Case.totals<T: Modeled>(self) -> Triangle<T> {
+  size = if @is_quarterly { @months } else { @months / 3 }
+  diagonals = List.filled_by(
+    size,
+    calendar => @cells[calendar][..calendar + 1].map(count => T.of_count(count)),
+  )
+  months = built<T>("2026-0{Int(@start) + 1}", :running_totals, diagonals)
+  if @is_quarterly { months.coarsened(:quarter) } else { months }
+}
+
+fn compare<T: Modeled>(case: Case) {
+  model = Model { totals: case.totals<Int>(), window: case.window, own: case.own }
+  own = case.own.map(given => OwnFactor { age: given.age, factor: F64(given.halves) / 2.0 })
+  triangle = case.totals<T>()
+  bad_ages = own
+    .map(given => given.age)
+    .filter(age => age > model.final_age() or own.count(given => given.age == age) > 1)
+  if not bad_ages.is_empty() {
+    expect triangle.forecast(case.window, own) fails BadChoice(reason)
+      and reason is :repeated_age(age) | :beyond_final_age(age)
+      and bad_ages.has(age)
+    return
+  }
+
+  totals = triangle.forecast(case.window, own)
+  increments = triangle.to_increments().forecast(case.window, own)
+  expect_same_cells(totals, model)
+  expect_differences(increments, totals, triangle.to_increments())
+  for forecast in [totals, increments] {
+    expect_same_factors(forecast, model)
+    expect_same_to_come(forecast, totals, model)
+  }
+}
+
+test "a forecast agrees with the model, in both forms" (case: Case) {
+  // Many sets of own factors are refused, so each triangle is tried with fewer of them too.
+  for count in 0..=case.own.size {
+    fewer = Case { ..case, own: case.own[..count] }
+    compare<Int>(fewer)
+    compare<Usd>(fewer)
+    compare<F64>(fewer)
+  }
+}
