@@ -13,11 +13,19 @@ pub type ForecastCell<T: Amount> =
 
 // Returns the amount of a cell that has been observed in full.
 pub fn ForecastCell.value(self) -> T? {
+  claim (result is none) == (self is :estimated(_) | :unknown | :outside)
+  claim if result is some(amount) { identical(self, :observed(amount)) }
+
   if self is :observed(value) { value } else { none }
 }
 
 // Returns the amount of a cell that's observed or estimated.
 pub fn ForecastCell.value_or_estimate(self) -> T? {
+  claim (result is none) == (self is :unknown | :outside)
+  claim if result is some(amount) {
+    identical(self, :observed(amount)) or identical(self, :estimated(amount))
+  }
+
   match self {
     :observed(value) | :estimated(value) => value
     :unknown | :outside => none
@@ -31,38 +39,85 @@ pub data ForecastEntry<T: Amount> { origin: Period, age: Int, cell: ForecastCell
 pub fn ForecastEntry.calendar(self) -> Period? { @origin.plus(@age) }
 
 pub fn Forecast.at_origin_age(self, origin: Period, age: Int) -> ForecastCell<T> fails WrongGrain {
+  claim never panics
+  claim fails == (origin.grain != @triangle.first.grain)
+
   @cell(@triangle.offset_of(origin), age)
 }
 
 pub fn Forecast.at_origin_calendar(self, origin: Period, calendar: Period) -> ForecastCell<T>
     fails WrongGrain {
+  claim never panics
+  claim fails == (origin.grain != @triangle.first.grain or calendar.grain != @triangle.first.grain)
+
   start = @triangle.offset_of(origin)
   @cell(start, @triangle.offset_of(calendar) - start)
 }
 
 pub fn Forecast.at_age_calendar(self, age: Int, calendar: Period) -> ForecastCell<T>
     fails WrongGrain {
+  claim never panics
+  claim fails == (calendar.grain != @triangle.first.grain)
+  claim if succeeds {
+    (result is :outside) == (age < 0 or calendar.number - age < @triangle.first.number)
+  }
+
   offset = @triangle.offset_of(calendar)
   if 0 <= age <= offset { @cell(offset - age, age) } else { :outside }
 }
 
 // Follows one group, with an entry for each age from 0 to the final age.
 pub fn Forecast.row(self, origin: Period) -> List<ForecastEntry<T>> fails WrongGrain {
+  claim never panics
+  claim fails == (origin.grain != @triangle.first.grain)
+  claim if succeeds { result.size == @final_age() + 1 and @holds(result) }
+  claim if succeeds {
+    every age, entry in result { entry.origin == origin and entry.age == age }
+  }
+
   offset = @triangle.offset_of(origin)
   List.filled_by(@final_age() + 1, age => ForecastEntry { origin, age, cell: @cell(offset, age) })
 }
 
 // Compares the groups at one age, with an entry for each origin.
 pub fn Forecast.column(self, age: Int) -> List<ForecastEntry<T>> {
+  claim never panics
+  claim result.size == @triangle.size() and @holds(result)
+  claim every at, entry in result {
+    entry.origin.number == @triangle.first.number + at and entry.age == age
+  }
+
   List.filled_by(@triangle.size(), origin => @entry(origin, age))
 }
 
 // Reads one calendar period, with an entry for each of the triangle's origins that isn't later than
 // it, oldest first.
 pub fn Forecast.diagonal(self, calendar: Period) -> List<ForecastEntry<T>> fails WrongGrain {
+  spec first = @triangle.first
+
+  claim never panics
+  claim fails == (calendar.grain != first.grain)
+  claim if succeeds {
+    result.size == max(0, min(@triangle.size(), calendar.number - first.number + 1))
+      and @holds(result)
+  }
+
+  claim if succeeds {
+    every at, entry in result {
+      entry.origin.number == first.number + at and entry.calendar() == calendar
+    }
+  }
+
   offset = @triangle.offset_of(calendar)
   if offset < 0 { return [] }
   List.filled_by(min(offset + 1, @triangle.size()), origin => @entry(origin, offset - origin))
+}
+
+// Whether each entry has the cell that's at its origin and age.
+pub spec fn Forecast.holds(self, entries: [ForecastEntry<T>]) -> Bool {
+  every entry in entries {
+    @at_origin_age(entry.origin, entry.age) returns cell and identical(entry.cell, cell)
+  }
 }
 
 fn Forecast.entry(self, origin: Int, age: Int) -> ForecastEntry<T> {

@@ -12,12 +12,21 @@ pub type Forecast<T: Amount> {
   // Each group's latest recorded total up to the final age, partial or not.
   recorded: List<T>,
 }
+  claim @totals.size == @triangle.size() and @recorded.size == @triangle.size()
+  claim every origin, row in @totals {
+    if @triangle.observed_ages(origin) == 0 { row.size == 0 }
+  }
+
+  claim if @triangle.form is :increments { @triangle.can_subtract(@totals) }
 
 // Forecasts each group from the way that the older ones grew. With a window, each factor comes from
 // only that many groups, the newest that count. An own factor replaces the one at its age, or fills
 // a gap, and one at the final age moves the final age on by one.
 pub fn Triangle.forecast(self, window: Int? = none, own_factors: [OwnFactor] = []) -> Forecast<T>
     fails BadChoice | Overflow {
+  claim never panics
+  claim if succeeds { identical(result.triangle, self) }
+
   running = @to_running_totals()
   observed = running.observed_rows()
   steps = projection.steps_of(observed, window, own_factors)
@@ -28,6 +37,9 @@ pub fn Triangle.forecast(self, window: Int? = none, own_factors: [OwnFactor] = [
 
 // This is checked as a forecast is made, so that reading a cell can't overflow.
 fn Triangle.estimated_increments_fit(self, totals: [List<T>]) -> Bool {
+  require totals.size == @size()
+  claim result == @can_subtract(totals)
+
   for origin, row in totals {
     for age in max(@observed_ages(origin), 1)..row.size {
       if row[age].minus(row[age - 1]) is none { return false }
@@ -35,6 +47,17 @@ fn Triangle.estimated_increments_fit(self, totals: [List<T>]) -> Bool {
   }
 
   true
+}
+
+// Whether each estimated total, less the total before it, fits in its type.
+spec fn Triangle.can_subtract(self, totals: [List<T>]) -> Bool {
+  require totals.size == @size()
+
+  every origin, row in totals {
+    every age in max(@observed_ages(origin), 1)..row.size {
+      row[age].minus(row[age - 1]) is not none
+    }
+  }
 }
 
 // Returns each group's fully observed amounts, from age 0.
@@ -60,16 +83,26 @@ fn Triangle.latest_up_to(self, age: Size) -> List<T> {
 pub fn Forecast.form(self) -> Form { @triangle.form }
 
 // Returns the triangle's origins, oldest first.
-pub fn Forecast.origins(self) -> List<Period> { @triangle.origins() }
+pub fn Forecast.origins(self) -> List<Period> {
+  claim never panics
+
+  @triangle.origins()
+}
 
 // The age at which the forecast's rows end.
 pub fn Forecast.final_age(self) -> Size { @steps.size }
 
 // Returns the factor that takes a group from an age to the next, if there is one.
-pub fn Forecast.factor(self, age: Int) -> F64? { (try @steps.get(age)).factor }
+pub fn Forecast.factor(self, age: Int) -> F64? {
+  claim never panics
+
+  (try @steps.get(age)).factor
+}
 
 // Returns how many groups count toward the factor at an age, within the window if there is one. An
 // own factor doesn't change that.
 pub fn Forecast.groups_counted(self, age: Int) -> Size {
+  claim never panics
+
   if @steps.get(age) is some(step) { step.groups_counted } else { 0 }
 }

@@ -16,10 +16,13 @@ pub fn steps_of<T: Amount>(
   window: Int?,
   own_factors: [OwnFactor],
 ) -> List<Step> fails BadChoice | Overflow {
+  claim if succeeds {
+    every totals in observed { totals.size <= result.size + 1 }
+  }
+
   if window is some(size) and size < 1 { fail BadChoice.window_too_small(size) }
   own = by_age(own_factors)
-  var final_age = greatest_age(observed)
-  while own.has(final_age) { final_age += 1 }
+  final_age = moved_on(greatest_age(observed), own)
   if own_factors.first_where(given => given.age > final_age) is some(beyond) {
     fail BadChoice.beyond_final_age(beyond.age)
   }
@@ -40,13 +43,38 @@ fn by_age(own_factors: [OwnFactor]) -> Map<Int, F64> fails BadChoice {
 }
 
 fn greatest_age<T: Amount>(observed: [List<T>]) -> Size {
+  claim every totals in observed { totals.size <= result + 1 }
+  claim result == 0 or any totals in observed { totals.size == result + 1 }
+
   var age = 0
   for totals in observed { age = max(age, totals.size - 1) }
   age
 }
 
+// Returns the first age from `start` on that has no own factor.
+fn moved_on(start: Size, own: Map<Int, F64>) -> Int {
+  claim start <= result <= start + own.size
+  claim not own.has(result) and every passed in start..result { own.has(passed) }
+
+  var age = Int(start), unused = copy own
+  while unused.swap_remove(age) is not none {
+    invariant age >= start and age + unused.size == start + own.size
+    invariant every later: Int {
+      if later >= age { unused.has(later) == own.has(later) }
+    }
+
+    decreases unused.size
+
+    age += 1
+  }
+
+  age
+}
+
 fn step_at<T: Amount>(observed: [List<T>], age: Size, window: Int?, own_factor: F64?) -> Step
     fails Overflow {
+  require (window else 1) >= 1
+
   pairs = observed.filter_map(totals => (try totals.get(age), try totals.get(age + 1)))
   counted = pairs.last_items(window else pairs.size)
   Step { factor: own_factor else ratio_of_sums(counted), groups_counted: counted.size }
@@ -71,6 +99,10 @@ fn ratio_of_sums<T: Amount>(pairs: [(T, T)]) -> F64? fails Overflow {
 
 // Returns a group's observed totals and then its estimated ones, for as long as there are factors.
 pub fn extended<T: Amount>(observed: [T], steps: [Step]) -> List<T> fails Overflow {
+  require observed.size <= steps.size + 1
+  claim never panics
+  claim if observed.is_empty() { succeeds and result.is_empty() }
+
   latest = observed.last() else return []
   var totals = copy observed, units = latest.float_units()
   for step in steps[observed.size - 1..] {

@@ -2,7 +2,9 @@
 // A law about a Triangle<T> is proved for any type that keeps Amount's claims.
 import time
 import ./amount { is_whole }
-import ./triangles { Amount, Cell, Grain, Period, Quarter, Triangle }
+import ./triangles { Amount, Cell, Forecast, Grain, OwnFactor, Period, Quarter, Triangle }
+
+part proved_forecasts
 
 pub proof fn ints_are_whole(count: Int) {
   claim is_whole<Int>() and Amount.is_valid(count) and Amount.exact_units(count) == count
@@ -12,14 +14,27 @@ proof fn decimals_are_whole<D: Decimal + Amount>(price: D) {
   claim is_whole<D>() and Amount.exact_units(price) == price.units
 }
 
+fn decimals_round_like_ints<D: Decimal + Amount>(price: D, units: F64) -> ProofOnly<Bool> {
+  claim never panics
+  claim result
+
+  float = Amount.float_units(price)
+  rounded = Amount.from_float_units<D>(units)
+  proof_only(
+    identical(float, Amount.float_units(price.units))
+      and rounded.map(nearest => nearest.units) == Amount.from_float_units<Int>(units)
+  )
+}
+
 fn decimals_add_exactly<D: Decimal + Amount>(a: D, b: D) -> (Bool, D, D?, D?) {
   claim never panics
   claim result.0 and result.1.units == 0
   claim amount.is_exactly(result.2, a.units + b.units)
   claim amount.is_exactly(result.3, a.units - b.units)
 
-  // This has that law proved for the same types.
+  // These calls have their claims proved for the same types.
   proof decimals_are_whole(a)
+  _ = decimals_round_like_ints(a, 0.0)
   (Amount.is_valid(a), Amount.zero<D>(), Amount.plus(a, b), Amount.minus(a, b))
 }
 
@@ -510,11 +525,13 @@ pub fn no_call_panics<T: Amount>(
 }
 
 // That takes Amount's own functions to return, as these do. decimals_add_exactly covers the rest.
-pub fn no_amount_panics(count: (Int, Int), rate: (F64, F64)) {
+pub fn no_amount_panics(count: (Int, Int), rate: (F64, F64), units: F64) {
   claim never panics
 
-  use_amounts(count.0, count.1)
-  use_amounts(rate.0, rate.1)
+  use_amounts(count.0, count.1, units)
+  use_amounts(rate.0, rate.1, units)
 }
 
-fn use_amounts<T: Amount>(a: T, b: T) { _ = (T.zero(), a.is_valid(), a.plus(b), a.minus(b)) }
+fn use_amounts<T: Amount>(a: T, b: T, units: F64) {
+  _ = (T.zero(), a.is_valid(), a.plus(b), a.minus(b), a.float_units(), T.from_float_units(units))
+}

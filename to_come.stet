@@ -7,10 +7,14 @@ pub data SumToCome<T: Amount> { amount: T, left_out: List<Period> }
 // Returns a group's total at the final age, less its latest recorded total up to that age, partial
 // or not. Returns none if there's no total at the final age.
 pub fn Forecast.to_come(self, origin: Period) -> T? fails WrongGrain | Overflow {
+  claim never panics
+
   @amount_to_come(@triangle.offset_of(origin))
 }
 
 pub fn Forecast.sum_to_come(self) -> SumToCome<T> fails Overflow {
+  claim never panics
+
   var sum = Tally<T>.new(), left_out = List<Period>()
   for origin in 0..@triangle.size() {
     match @amount_to_come(origin) {
