@@ -27,12 +27,30 @@ pub fn Triangle.forecast(self, window: Int? = none, own_factors: [OwnFactor] = [
   claim never panics
   claim if succeeds { identical(result.triangle, self) }
 
+  // The factors and the estimates come from the fully observed running totals, and nothing else.
+  claim if succeeds {
+    @to_running_totals() returns converted
+      and projection.steps_of(converted.observed_rows(), window, own_factors) returns worked_out
+      and identical(result.steps, worked_out)
+      and result.extends(converted.observed_rows())
+      and identical(result.recorded, converted.latest_up_to(result.final_age()))
+  }
+
   running = @to_running_totals()
   observed = running.observed_rows()
   steps = projection.steps_of(observed, window, own_factors)
   totals = observed.map(row => projection.extended(row, steps))
   if @form is :increments and not @estimated_increments_fit(totals) { fail Overflow {} }
   Forecast { triangle: self, steps, totals, recorded: running.latest_up_to(steps.size) }
+}
+
+// Whether each group's totals are its observed ones, carried on by this forecast's factors.
+pub spec fn Forecast.extends(self, observed: [List<T>]) -> Bool {
+  observed.size == @totals.size and every origin, row in observed {
+    row.size <= @steps.size + 1
+      and projection.extended(row, @steps) returns totals
+      and identical(@totals[origin], totals)
+  }
 }
 
 // This is checked as a forecast is made, so that reading a cell can't overflow.
@@ -62,6 +80,12 @@ spec fn Triangle.can_subtract(self, totals: [List<T>]) -> Bool {
 
 // Returns each group's fully observed amounts, from age 0.
 fn Triangle.observed_rows(self) -> List<List<T>> {
+  claim result.size == @size()
+  claim every origin, row in result {
+    row.size == @observed_ages(origin)
+      and every age, value in row { identical(value, @diagonals[origin + age][origin]) }
+  }
+
   List.filled_by(@size(), origin => {
     List.filled_by(@observed_ages(origin), age => @diagonals[origin + age][origin])
   })
@@ -77,6 +101,11 @@ fn Triangle.observed_ages(self, origin: Size) -> Size {
 
 // Returns each group's latest amount up to an age, partial or not.
 fn Triangle.latest_up_to(self, age: Size) -> List<T> {
+  claim result.size == @size()
+  claim every origin, value in result {
+    identical(value, @diagonals[min(origin + age, @size() - 1)][origin])
+  }
+
   List.filled_by(@size(), origin => @diagonals[min(origin + age, @size() - 1)][origin])
 }
 
@@ -105,4 +134,15 @@ pub fn Forecast.groups_counted(self, age: Int) -> Size {
   claim never panics
 
   if @steps.get(age) is some(step) { step.groups_counted } else { 0 }
+}
+
+// Whether two triangles have the same form, the same partial cells and the same observed amounts.
+pub spec fn Triangle.differs_only_where_partial(self, other: Triangle<T>) -> Bool {
+  @form == other.form and @has_shape_of(other) and every calendar in 0..@size() {
+    every origin in 0..=calendar {
+      if @cell(origin, calendar - origin) is :observed(value) {
+        identical(value, other.diagonals[calendar][origin])
+      }
+    }
+  }
 }

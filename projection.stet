@@ -102,6 +102,10 @@ pub fn extended<T: Amount>(observed: [T], steps: [Step]) -> List<T> fails Overfl
   require observed.size <= steps.size + 1
   claim never panics
   claim if observed.is_empty() { succeeds and result.is_empty() }
+  claim if succeeds { observed.size <= result.size <= steps.size + 1 }
+  claim if succeeds {
+    every age, total in observed { identical(result[age], total) }
+  }
 
   latest = observed.last() else return []
   var totals = copy observed, units = latest.float_units()

@@ -20,6 +20,36 @@ pub proof fn an_estimate_never_passes_for_an_observation<T: Amount>(
   }
 }
 
+// Two triangles that differ only in their partial cells' amounts have the same factors and cells.
+pub proof fn partial_amounts_change_no_estimate<T: Amount>(
+  one: Triangle<T>,
+  other: Triangle<T>,
+  window: Int?,
+  own: [OwnFactor],
+  origin: Period,
+  age: Int,
+) {
+  require one.differs_only_where_partial(other) and origin.grain == one.first.grain
+
+  claim if one.forecast(window, own) returns a and other.forecast(window, own) returns b {
+    have_same_factors(a, b)
+      and identical(a.at_origin_age(origin, age), b.at_origin_age(origin, age))
+  }
+
+  triangles.observed_totals_agree(one, other)
+  if one.forecast(window, own) returns a
+      and other.forecast(window, own) returns b
+      and one.to_running_totals() returns totals {
+    triangles.extensions_agree(a, b, totals)
+  }
+}
+
+spec fn have_same_factors<T: Amount>(a: Forecast<T>, b: Forecast<T>) -> Bool {
+  a.final_age() == b.final_age() and every age: Int {
+    identical(a.factor(age), b.factor(age)) and a.groups_counted(age) == b.groups_counted(age)
+  }
+}
+
 pub proof fn any_two_find_the_same_forecast_cell<T: Amount>(
   forecast: Forecast<T>,
   origin: Period,

@@ -12,7 +12,7 @@ import ./projection { Step }
 import ./tally { Tally }
 
 part coarsening, converting, forecast_cells, forecasting, printing, summing, to_come, trimming
-part proofs/forms, proofs/grand_total, proofs/magnitude
+part proofs/forecast, proofs/forms, proofs/grand_total, proofs/magnitude
 
 pub trait Amount = amount.Amount
 pub type Grain = period.Grain

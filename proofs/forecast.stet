@@ -1,0 +1,48 @@
+// Why two triangles with the same fully observed running totals have the same forecast.
+part of triangles
+
+// A fully observed cell has only fully observed ones before it, so its total counts no partial one.
+proof fn observed_total_agrees<T: Amount>(
+  one: Triangle<T>,
+  other: Triangle<T>,
+  origin: Int,
+  calendar: Int,
+) {
+  require one.differs_only_where_partial(other)
+  require 0 <= origin <= calendar < one.size() and calendar - origin < one.observed_ages(origin)
+  decreases calendar
+
+  claim identical(one.added_through(origin, calendar), other.added_through(origin, calendar))
+  claim identical(one.diagonals[calendar][origin], other.diagonals[calendar][origin])
+
+  if origin < calendar { observed_total_agrees(one, other, origin, calendar - 1) }
+}
+
+internal proof fn observed_totals_agree<T: Amount>(one: Triangle<T>, other: Triangle<T>) {
+  require one.differs_only_where_partial(other)
+
+  claim if one.to_running_totals() returns a and other.to_running_totals() returns b {
+    identical(a.observed_rows(), b.observed_rows())
+  }
+
+  if one.to_running_totals() returns a and other.to_running_totals() returns b {
+    prove every origin in 0..one.size() {
+      identical(a.observed_rows()[origin], b.observed_rows()[origin])
+    } by {
+      prove every age in 0..one.observed_ages(origin) {
+        identical(a.observed_rows()[origin][age], b.observed_rows()[origin][age])
+      } by {
+        observed_total_agrees(one, other, origin, origin + age)
+      }
+    }
+  }
+}
+
+internal proof fn extensions_agree<T: Amount>(a: Forecast<T>, b: Forecast<T>, totals: Triangle<T>) {
+  require identical(a.steps, b.steps)
+  require a.extends(totals.observed_rows()) and b.extends(totals.observed_rows())
+
+  claim identical(a.totals, b.totals)
+
+  prove every origin in 0..totals.size() { identical(a.totals[origin], b.totals[origin]) }
+}
