@@ -50,6 +50,8 @@ pub spec fn Forecast.extends(self, observed: [List<T>]) -> Bool {
     row.size <= @steps.size + 1
       and projection.extended(row, @steps) returns totals
       and identical(@totals[origin], totals)
+      and totals.size >= row.size
+      and every age, total in row { identical(totals[age], total) }
   }
 }
 

@@ -44,6 +44,82 @@ pub proof fn partial_amounts_change_no_estimate<T: Amount>(
   }
 }
 
+// Every triangle of increments that has a forecast has running totals, and those convert back to
+// it. So this covers converting in either direction.
+pub proof fn both_forms_give_the_same_forecast<T: Amount>(
+  steps: Triangle<T>,
+  window: Int?,
+  own: [OwnFactor],
+  origin: Period,
+  age: Size,
+) {
+  require is_whole<T>() and steps.form is :increments and origin.grain == steps.first.grain
+
+  claim if steps.to_running_totals() returns totals
+      and steps.forecast(window, own) returns of_steps
+      and totals.forecast(window, own) returns of_totals {
+    have_same_factors(of_steps, of_totals)
+      and adds_up(of_steps, of_totals, origin, age)
+      and if of_totals.to_come(origin) returns to_come {
+        identical(of_steps.to_come(origin), to_come)
+      }
+  }
+
+  if steps.to_running_totals() returns totals
+      and steps.forecast(window, own) returns of_steps
+      and totals.forecast(window, own) returns of_totals {
+    triangles.extensions_agree(of_steps, of_totals, totals)
+    triangles.totals_begin_as_observed(of_totals, totals)
+    prove of_totals.is_totals_of(of_steps)
+    increments_add_up(of_steps, of_totals, origin, age)
+  }
+}
+
+// Whether a cell is of the same kind in both forecasts, and the increments up to it make its total.
+spec fn adds_up<T: Amount>(
+  steps: Forecast<T>,
+  totals: Forecast<T>,
+  origin: Period,
+  age: Size,
+) -> Bool {
+  steps.at_origin_age(origin, age) returns step
+    and totals.at_origin_age(origin, age) returns cell
+    and match cell {
+      :observed(total) =>
+        step is :observed(_) and total.exact_units() == row_sum(steps, origin, age)
+      :estimated(total) =>
+        step is :estimated(_) and total.exact_units() == row_sum(steps, origin, age)
+      :unknown => step is :unknown
+      :outside => step is :outside
+    }
+}
+
+// The sum of a group's observed and estimated cells, from age 0 to an age.
+spec fn row_sum<T: Amount>(forecast: Forecast<T>, origin: Period, age: Size) -> Int {
+  decreases age
+
+  before = if age == 0 { 0 } else { row_sum(forecast, origin, age - 1) }
+  if forecast.at_origin_age(origin, age) returns cell and cell.value_or_estimate() is some(step) {
+    before + step.exact_units()
+  } else {
+    before
+  }
+}
+
+proof fn increments_add_up<T: Amount>(
+  steps: Forecast<T>,
+  totals: Forecast<T>,
+  origin: Period,
+  age: Size,
+) {
+  require T.is_exact and totals.is_totals_of(steps) and steps.at_origin_age(origin, age) returns _
+  decreases age
+
+  claim adds_up(steps, totals, origin, age)
+
+  if age > 0 { increments_add_up(steps, totals, origin, age - 1) }
+}
+
 spec fn have_same_factors<T: Amount>(a: Forecast<T>, b: Forecast<T>) -> Bool {
   a.final_age() == b.final_age() and every age: Int {
     identical(a.factor(age), b.factor(age)) and a.groups_counted(age) == b.groups_counted(age)

@@ -46,3 +46,25 @@ internal proof fn extensions_agree<T: Amount>(a: Forecast<T>, b: Forecast<T>, to
 
   prove every origin in 0..totals.size() { identical(a.totals[origin], b.totals[origin]) }
 }
+
+// Whether these are forecasts of a triangle's running totals and of its increments.
+internal spec fn Forecast.is_totals_of(self, steps: Forecast<T>) -> Bool {
+  @triangle.is_totals_of(steps.triangle)
+    and identical(@totals, steps.totals)
+    and @begins_with(@triangle)
+}
+
+// Whether each group's totals begin with those that are fully observed.
+internal spec fn Forecast.begins_with(self, totals: Triangle<T>) -> Bool {
+  @totals.size == totals.size() and every origin, row in @totals {
+    row.size >= totals.observed_ages(origin) and every age in 0..totals.observed_ages(origin) {
+      identical(row[age], totals.diagonals[origin + age][origin])
+    }
+  }
+}
+
+internal proof fn totals_begin_as_observed<T: Amount>(forecast: Forecast<T>, totals: Triangle<T>) {
+  require forecast.extends(totals.observed_rows())
+
+  claim forecast.begins_with(totals)
+}
