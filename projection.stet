@@ -20,6 +20,21 @@ pub fn steps_of<T: Amount>(
     every totals in observed { totals.size <= result.size + 1 }
   }
 
+  claim if succeeds { (window else 1) >= 1 }
+  claim if succeeds {
+    every given in own_factors {
+      0 <= given.age < result.size
+        and given.factor.is_finite()
+        and result[given.age].factor == given.factor
+    }
+  }
+
+  // The final age is that of an observed total, unless an own factor leads to it.
+  claim if succeeds and result.size > 0 {
+    observed.any(totals => totals.size == result.size + 1)
+      or own_factors.any(given => given.age == result.size - 1)
+  }
+
   if window is some(size) and size < 1 { fail BadChoice.window_too_small(size) }
   own = by_age(own_factors)
   final_age = moved_on(greatest_age(observed), own)
@@ -31,6 +46,18 @@ pub fn steps_of<T: Amount>(
 }
 
 fn by_age(own_factors: [OwnFactor]) -> Map<Int, F64> fails BadChoice {
+  claim if succeeds {
+    every own in own_factors {
+      own.age >= 0 and own.factor.is_finite() and result.get(own.age) == own.factor
+    }
+  }
+
+  claim if succeeds {
+    every age, _ in result {
+      any own in own_factors { own.age == age }
+    }
+  }
+
   var factors = Map<Int, F64>()
   for own in own_factors {
     if not own.factor.is_finite() { fail :not_finite(own.age) }
@@ -107,17 +134,51 @@ pub fn extended<T: Amount>(observed: [T], steps: [Step]) -> List<T> fails Overfl
     every age, total in observed { identical(result[age], total) }
   }
 
+  // The estimates stop only at the final age or a missing factor, and fail only if one is too
+  // large.
+  claim if succeeds and 0 < result.size <= steps.size { steps[result.size - 1].factor is none }
+  claim if succeeds {
+    every age in observed.size..result.size {
+      grown(observed, steps, age) is some(product)
+        and rounded(product, observed[observed.size - 1]) is some(total)
+        and identical(result[age], total)
+    }
+  } else {
+    any age in observed.size..=steps.size {
+      grown(observed, steps, age) is some(product)
+        and rounded(product, observed[observed.size - 1]) is none
+    }
+  }
+
   latest = observed.last() else return []
   var totals = copy observed, units = latest.float_units()
-  for step in steps[observed.size - 1..] {
-    factor = step.factor else break
+  for age in observed.size - 1..steps.size {
+    invariant totals.size == age + 1
+    invariant grown(observed, steps, age) is some(product) and identical(units, product)
+    invariant every done in observed.size..totals.size {
+      grown(observed, steps, done) is some(product)
+        and rounded(product, latest) is some(total)
+        and identical(totals[done], total)
+    }
+
+    factor = steps[age].factor else break
 
     // The next age goes on from this product, and not from its rounded total.
     units *= factor
+    prove grown(observed, steps, age + 1) is some(product) and identical(units, product)
     totals.push(rounded(units, latest) else fail Overflow {})
   }
 
   totals
+}
+
+// A group's latest observed total, times each factor from there to an age.
+pub spec fn grown<T: Amount>(observed: [T], steps: [Step], age: Int) -> F64? {
+  decreases age
+
+  if age < observed.size { return (try observed.last()).float_units() }
+  factor = try (try steps.get(age - 1)).factor
+  (try grown(observed, steps, age - 1)) * factor
 }
 
 // A float can't hold every digit of a large total, so one that the factors haven't moved is kept as

@@ -140,6 +140,32 @@ pub proof fn any_two_find_the_same_forecast_cell<T: Amount>(
   }
 }
 
+// This is stated for running totals, since the increments' amounts to come are the same.
+pub proof fn to_come_is_the_final_total_less_the_recorded<T: Amount>(
+  totals: Triangle<T>,
+  window: Int?,
+  own: [OwnFactor],
+  origin: Period,
+) {
+  require T.is_exact and totals.form is :running_totals and origin.grain == totals.first.grain
+
+  claim if totals.forecast(window, own) returns forecast
+      and forecast.to_come(origin) returns to_come {
+    latest_age = totals.first.number + totals.size() - 1 - origin.number
+    recorded = totals.at_origin_age(origin, min(latest_age, forecast.final_age()))
+    match forecast.at_origin_age(origin, forecast.final_age()).value_or_estimate() {
+      some(final_total) => to_come is some(known)
+        and recorded.value_so_far() is some(so_far)
+        and known.exact_units() == final_total.exact_units() - so_far.exact_units()
+      none => to_come is none
+    }
+  }
+
+  if totals.forecast(window, own) returns forecast {
+    triangles.totals_begin_as_observed(forecast, totals)
+  }
+}
+
 pub fn no_forecast_call_panics<T: Amount>(
   triangle: Triangle<T>,
   window: Int?,
