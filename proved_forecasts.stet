@@ -37,11 +37,6 @@ pub proof fn partial_amounts_change_no_estimate<T: Amount>(
   }
 
   triangles.observed_totals_agree(one, other)
-  if one.forecast(window, own) returns a
-      and other.forecast(window, own) returns b
-      and one.to_running_totals() returns totals {
-    triangles.extensions_agree(a, b, totals)
-  }
 }
 
 // Every triangle of increments that has a forecast has running totals, and those convert back to

@@ -43,8 +43,6 @@ internal proof fn extensions_agree<T: Amount>(a: Forecast<T>, b: Forecast<T>, to
   require a.extends(totals.observed_rows()) and b.extends(totals.observed_rows())
 
   claim identical(a.totals, b.totals)
-
-  prove every origin in 0..totals.size() { identical(a.totals[origin], b.totals[origin]) }
 }
 
 // Whether these are forecasts of a triangle's running totals and of its increments.
