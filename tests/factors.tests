@@ -61,6 +61,12 @@ test "a running total that's too large is refused" {
   expect built<Int>("2023", :increments, [[huge], [huge, 0]]).forecast() fails Overflow {}
 }
 
+test "a running total that's too large is refused even if its cell is partial" {
+  months = built<Int>("2026-01", :increments, [[huge], [0, 0], [0, 0, 0], [huge, 0, 0, 0]])
+  quarters = months.coarsened(:quarter)
+  expect quarters.forecast() fails Overflow {}
+}
+
 test "a factor of floats is refused if it or one of its sums is too large" {
   most = F64.max_value()
   expect years<F64>([[1e-300, 1e300], [0.0]]).forecast() fails Overflow {}
