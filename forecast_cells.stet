@@ -42,6 +42,14 @@ pub fn Forecast.at_origin_age(self, origin: Period, age: Int) -> ForecastCell<T>
   claim never panics
   claim fails == (origin.grain != @triangle.first.grain)
 
+  // These tie the claims about estimates, which speak of what's stored, to what a caller reads.
+  spec offset = origin.number - @triangle.first.number
+
+  claim if succeeds and result is :unknown { offset >= @totals.size or age >= @totals[offset].size }
+  claim if succeeds and result is :estimated(total) and @form() is :running_totals {
+    identical(total, @totals[offset][age])
+  }
+
   @cell(@triangle.offset_of(origin), age)
 }
 

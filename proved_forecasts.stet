@@ -39,8 +39,8 @@ pub proof fn partial_amounts_change_no_estimate<T: Amount>(
   triangles.observed_totals_agree(one, other)
 }
 
-// Every triangle of increments that has a forecast has running totals, and those convert back to
-// it. So this covers converting in either direction.
+// Increments that were made from running totals convert back to them, so this covers converting in
+// either direction.
 pub proof fn both_forms_give_the_same_forecast<T: Amount>(
   steps: Triangle<T>,
   window: Int?,
