@@ -3,8 +3,8 @@
 ## Open questions
 - **How many groups count at an age where I give my own factor?** As many as without it, so I can
   still see how much evidence I overruled. The alternative is 0, since none of them was used.
-- **Does an amount to come that's too large refuse the whole forecast?** No, only that amount and the
-  sum to come, when I ask for them. It may rest on a partial cell, and the estimates mustn't.
+- **Does an amount to come that's too large refuse the whole forecast?** No, only that amount and
+  the sum to come, when I ask for them. It may rest on a partial cell, and the estimates mustn't.
 - **Does a partial cell whose running total is too large refuse the forecast?** Yes, as any running
   total does, though no factor or estimate would use it. The alternative is to refuse only an amount
   to come that needs it.
@@ -39,14 +39,14 @@
 - A cell with a negative age, or an origin before the first, is `:outside` and not future.
 - If a diagonal has several floats that aren't finite, its refusal names the oldest one's origin.
 - The grand total of an empty triangle is 0.
-- Only a group whose cells at both ages are fully observed counts toward a factor, even if they're
-  zero. With a window, the count that I read is of the groups inside it.
+- A group counts toward a factor even if its totals are zero. With a window, the count that I read
+  is of the groups inside it.
 - My own factor may be zero or negative. The one that it replaces isn't worked out, so it can't be
   too large.
 - If several choices are bad, the window is refused first. Next is the first own factor that isn't
   finite or has a negative or repeated age, and then the first that's beyond the final age.
-- An estimate is worked out in floats, so an exact half may fall to either side: 45 times 0.7 is just
-  under 31.5, and gives 31. But factors of 1 leave even the largest total exactly as it is.
+- An estimate is worked out in floats, so an exact half may fall to either side: 45 times 0.7 is
+  just under 31.5, and gives 31. But factors of 1 leave even the largest total exactly as it is.
 - With floats, a factor is also refused as too large if one of its two sums is.
 - An estimated increment that doesn't fit refuses the forecast, even if both of its totals fit.
 - An origin that the triangle doesn't have has no amount to come, and isn't named as left out.

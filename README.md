@@ -2,7 +2,7 @@
 A Stet package for tables by origin and age, such as customer retention, insurance claims or class
 enrollments. A group's *origin* is the period in which it began, and its *age* is 0 in that period.
 A cell's *calendar period* is its origin plus its age. You add a diagonal for each calendar period,
-and the cells that haven't happened yet are `:future`, never zero.
+and the cells that haven't happened yet are `:future`, never zero. A forecast estimates them.
 
 Add the package with `stet add PATH local/triangles`, where PATH is this folder.
 
@@ -74,8 +74,75 @@ its quarter or year is unfinished, and the first row is partial if the triangle 
 through one. That row stays partial in any diagonals that you add later. A cell with no observed
 part is still future.
 
+## Forecasts
+A forecast says what each group will come to, if it grows as the older ones did.
+
+```stet
+import local/triangles { OwnFactor, Period, Triangle }
+
+fn main() {
+  var paid = Triangle<Int>.new(Period.year(2023), :running_totals)
+  paid.add_diagonal(Period.year(2023), [100])
+  paid.add_diagonal(Period.year(2024), [150, 200])
+  paid.add_diagonal(Period.year(2025), [180, 330, 60])
+
+  forecast = paid.forecast()
+  sum = forecast.sum_to_come()
+  Console.print("{forecast}")
+  Console.print("{sum.amount} to come, leaving out {sum.left_out.size} groups")
+
+  // Go by the newest group at each age, and expect a quarter more after age 2.
+  tail = OwnFactor { age: 2, factor: 1.25 }
+  Console.print("{paid.forecast(window: 1, own_factors: [tail])}")
+}
+```
+```text
+origin    0    1     2
+2023    100  150   180
+2024    200  330  ~396
+2025     60  ~96  ~115
+121 to come, leaving out 0 groups
+origin    0    1     2     3
+2023    100  150   180  ~225
+2024    200  330  ~396  ~495
+2025     60  ~99  ~119  ~149
+```
+A `~` marks an estimate, and a `?` is unknown.
+
+**Head counts, such as active customers, belong in `:running_totals`,** though they fall. Each is
+where its group stands at that age. As `:increments` they'd be added up, and you would forecast
+customer-months and not customers.
+
+A forecast is worked out on running totals, and has its triangle's form. A group counts at an age if
+its cells there and at the next age are fully observed. The *factor* is the sum of those groups'
+totals at the next age, divided by their sum at this one, and there's none if that's zero. The
+*final age* is the greatest age of any fully observed cell, or 0.
+
+A cell is `:observed` or `:outside` just as it is in the triangle. A future or partial one is
+`:estimated`, as its group's latest fully observed total times each factor from there. It's
+`:unknown` if there's no such total, a factor is missing or it's past the final age. With Ints and
+Decimals, each estimated total is worked out in floats and rounded once, with halves away from zero.
+An estimated increment is that total less the one before.
+
+| Call | What it does |
+|-|-|
+| `triangle.forecast(window, own_factors)` | Makes a `Forecast<T>`, in time proportional to its cells. Both choices are optional. |
+| `factor(age)`, `groups_counted(age)` | Return the factor from that age to the next, if any, and how many groups counted. |
+| `final_age()`, `form()`, `origins()` | Say what the forecast covers. |
+| `at_origin_age`, `at_origin_calendar`, `at_age_calendar`, `row`, `column`, `diagonal` | Read it as a triangle is read. A row ends at the final age. A cell's `value()` is none unless it's observed, and `value_or_estimate()` accepts an estimate too. |
+| `to_come(origin)` | Returns the group's total at the final age, less its latest recorded total up to that age, partial or not. It's none if the first is unknown. |
+| `sum_to_come()` | Returns the sum of the known amounts as `amount`, and the other origins as `left_out`. |
+
+A `window` of N uses only the newest N groups that count at each age. An own factor replaces the one
+at its age or fills a gap, and one at the final age moves the final age on by one. `forecast` fails
+with `BadChoice` for a window below 1, or for an own factor that isn't finite or whose age is
+negative, repeated or still beyond the final age. It fails with `Overflow` if a running total, a
+factor or an estimate doesn't fit its type. `to_come` and `sum_to_come` do if an amount or their sum
+doesn't.
+
 ## What's proved
-The proofs hold for triangles of any size. The laws about several calls are in proved.stet.
+The proofs hold for triangles of any size. The laws about several calls are in proved.stet and
+proved_forecasts.stet.
 
 **For Ints, Decimals and floats**
 - Any two of origin, age and calendar period find the same cell. Rows, columns and diagonals list
@@ -115,7 +182,28 @@ These are proved once, for any type that counts in whole units. Int, and each De
 difference of two totals, each rounded as F64 rounds it. A conversion fails only if one of those
 isn't finite. Floats round, so a round trip needn't be exact, and two grand totals may differ.
 
+**For forecasts**, whenever the triangle and the choices aren't refused
+- A cell is observed or outside exactly where it is in the triangle, with the same amount. Only an
+  observed one has a `value()`.
+- Triangles that differ only in their partial cells' amounts have the same factors and cells.
+- Any two coordinates find the same cell, and rows, columns and diagonals list those cells.
+- An estimated total is the latest fully observed one times each factor from there, rounded once. A
+  group's estimates stop only at a missing factor or the final age. The rounding is only tested.
+- Each own factor is the one that's used at its age, and no observed cell is past the final age.
+- With Ints and Decimals, both forms have the same factors, kinds of cell and amounts to come, and a
+  group's increments add up exactly to its running totals.
+- With Ints and Decimals, each amount to come and their sum are exact, and are refused only if an
+  amount or the sum doesn't fit. The sum names exactly the origins whose amounts are unknown.
+
+Making or reading a forecast never panics, whatever the choices. That too leaves out printing and
+running out of memory.
+
 **Only tested**
+- A forecast's worked-out factors, which groups count, the window, the exact final age, and
+  rounding. The tests compare these with a model that keeps its fractions exact.
+- When a forecast is refused, and with which reason, and the sum to come of floats.
+- That a forecast's time is proportional to its cells. test/large_forecast.stet makes one of 9
+  million cells.
 - The amounts in a coarse cell or a grand total of floats, and when those overflow.
 - Parsing and printing periods, printed tables, and the wording of failures.
 - Which reason a refused diagonal gets if several are true.
