@@ -1,13 +1,19 @@
 # Notes
 
 ## Open questions
-- **How many groups count at an age where I give my own factor?** As many as without it, so I can
-  still see how much evidence I overruled. The alternative is 0, since none of them was used.
-- **Does an amount to come that's too large refuse the whole forecast?** No, only that amount and
-  the sum to come, when I ask for them. It may rest on a partial cell, and the estimates mustn't.
-- **Does a partial cell whose running total is too large refuse the forecast?** Yes, as any running
-  total does, though no factor or estimate would use it. The alternative is to refuse only an amount
-  to come that needs it.
+- **What if one of two triangles has a calendar period that the other has yet to add?** Combining
+  them is refused, though the ticket says to take the one amount. That would count the other's
+  future as zero, against rule 2. With running totals it would also drop the other from the grand
+  total, against rule 12. So I first add the missing diagonals, or trim the one that's ahead. The
+  alternative is to mark all such cells partial, but then nothing could be added to the result, and
+  a cell that neither has would be a hole in the past.
+- **Does that go for an empty triangle too?** Yes, since all its cells are future, unless it starts
+  after the other's latest period. So to combine many, I start from one of them and not from a new
+  one. The alternative is to ignore an empty triangle, which would hide a branch that never reported.
+- **Is a late branch's partial first row still partial once it's combined?** Not if the other
+  triangle had begun by the start of that quarter or year. The branch has nothing for the groups
+  before it opened, so nothing is missing, just as if I'd combined the months and then coarsened.
+  The alternative is to keep the mark, and have the two orders disagree.
 
 ## Rules that must always hold
 1. A cell's calendar period is its origin plus its age, and any two of them find the same cell.
@@ -24,6 +30,11 @@
    running totals.
 10. Forecasting leaves the triangle unchanged, never panics, and takes time in proportion to the
     forecast's cells.
+11. Combining two triangles gives the same triangle in either order.
+12. With whole numbers, a combined triangle's grand total is exactly the sum of the two grand totals,
+    where those and their sum fit.
+13. Combining leaves both triangles unchanged, never panics, and takes time in proportion to the
+    cells.
 
 ## Other rules
 - A late start leaves the first coarse row partial. If nothing began in January, start the months
@@ -50,3 +61,10 @@
 - With floats, a factor is also refused as too large if one of its two sums is.
 - An estimated increment that doesn't fit refuses the forecast, even if both of its totals fit.
 - An origin that the triangle doesn't have has no amount to come, and isn't named as left out.
+- An own factor doesn't change how many groups count at its age.
+- An amount to come that's too large refuses only itself and the sum to come, and not the forecast.
+- A partial cell's running total has to fit like any other, or the forecast is refused.
+- Combining refuses different grains first, then different forms, then a triangle that's behind the
+  other, and last a cell that's too large.
+- A combined latest diagonal is partial if either triangle's is. If they stop in different months of
+  that quarter or year, trimming keeps it only once the later month has ended.
