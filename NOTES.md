@@ -66,5 +66,6 @@
 - A partial cell's running total has to fit like any other, or the forecast is refused.
 - Combining refuses different grains first, then different forms, then a triangle that's behind the
   other, and last a cell that's too large.
-- A combined latest diagonal is partial if either triangle's is. If they stop in different months of
-  that quarter or year, trimming keeps it only once the later month has ended.
+- Two triangles may stop in different months of their latest quarter or year. A cell there is partial
+  if it is in either, and then no diagonal can follow. Trimming keeps that diagonal only once the
+  later of those months has ended.

@@ -58,12 +58,14 @@ pub fn Triangle.coarsened(self, grain: Grain) -> Triangle<T> fails TooFine | Ove
     diagonals.push(diagonal)
   }
 
+  missing_at_end = if size == 0 { 0 } else { (first.number + size) * grain.months - @end_month() }
   coarse = Triangle {
     first,
     form: @form,
     diagonals,
     missing_at_start: @first_month() - first.first_month(),
-    missing_at_end: if size == 0 { 0 } else { (first.number + size) * grain.months - @end_month() },
+    missing_at_end,
+    unfinished: if missing_at_end > 0 { size } else { @unfinished_by(grain) },
   }
 
   prove if T.is_exact { coarse.total_units() == @total_units() } by { totals_agree(self, coarse) }
@@ -75,6 +77,13 @@ fn Triangle.span_of(self, coarse: Period) -> Span {
   from = coarse.first_month() / @first.grain.months - @first.number
   to = coarse.end_month() / @first.grain.months - @first.number
   Span { from: max(from, 0), to: min(to, @size()) }
+}
+
+// Returns how many coarser periods hold the origins of the unfinished groups.
+fn Triangle.unfinished_by(self, grain: Grain) -> Size {
+  if @unfinished == 0 { return 0 }
+  oldest = @period_at(@size() - @unfinished)
+  @end_month().ceil_div(grain.months) - oldest.first_month() / grain.months
 }
 
 // Whether each cell has the exact amount of its parts.

@@ -1,11 +1,33 @@
 // What a triangle's methods fail with.
 import ./period { Grain, Period }
+import ./triangles { Form }
 
-// A triangle was given a period of another length than its own.
+// A triangle was given a period, or another triangle, of another grain than its own.
 pub data WrongGrain { expected: Grain, given: Grain }
 
 pub WrongGrain is Shown {
   fn text(self) -> Text { "expected a {@expected.name}, but got a {@given.name}" }
+}
+
+// A triangle was to be combined with one of the other form.
+pub data WrongForm { expected: Form, given: Form }
+
+pub WrongForm is Shown {
+  fn text(self) -> Text { "expected {in_words(@expected)}, but got {in_words(@given)}" }
+}
+
+table in_words(form: Form) -> Str {
+  :increments     => "increments"
+  :running_totals => "running totals"
+}
+
+// One of two triangles has yet to add the periods from `missing` to the other's `latest`.
+pub data Behind { missing: Period, latest: Period }
+
+pub Behind is Shown {
+  fn text(self) -> Text {
+    "one triangle goes up to {@latest}, but the other has yet to add {@missing}"
+  }
 }
 
 // Why a diagonal was refused.

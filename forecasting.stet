@@ -98,7 +98,7 @@ fn Triangle.observed_ages(self, origin: Size) -> Size {
   require origin < @size()
 
   if origin == 0 and @missing_at_start > 0 { return 0 }
-  @size() - origin - if @missing_at_end > 0 { 1 } else { 0 }
+  @size() - origin - if @is_unfinished(origin) { 1 } else { 0 }
 }
 
 // Returns each group's latest amount up to an age, partial or not.

@@ -11,7 +11,8 @@ import ./period
 import ./projection { Step }
 import ./tally { Tally }
 
-part coarsening, converting, forecast_cells, forecasting, printing, summing, to_come, trimming
+part coarsening, combining, converting, forecast_cells, forecasting, printing, summing, to_come
+part trimming
 part proofs/forecast, proofs/forms, proofs/grand_total, proofs/magnitude
 
 pub trait Amount = amount.Amount
@@ -20,6 +21,8 @@ pub type Period = period.Period
 pub type Quarter = period.Quarter
 pub type OwnFactor = projection.OwnFactor
 pub type WrongGrain = failures.WrongGrain
+pub type WrongForm = failures.WrongForm
+pub type Behind = failures.Behind
 pub type BadDiagonal = failures.BadDiagonal
 pub type BadChoice = failures.BadChoice
 pub type TooFine = failures.TooFine
@@ -84,10 +87,17 @@ pub type Triangle<T: Amount> {
   // end after them. These count the months in between.
   missing_at_start: Int,
   missing_at_end: Int,
+
+  // How many of the newest groups have a partial cell on the latest diagonal. It's all of them if
+  // months are missing at the end. Otherwise it's none, unless a triangle that had finished that
+  // period was combined with one that hadn't.
+  unfinished: Size,
 }
   claim 0 <= @missing_at_start < @first.grain.months and 0 <= @missing_at_end < @first.grain.months
   claim if @diagonals.size == 0 { @missing_at_end == 0 }
   claim if @diagonals.size == 1 { @missing_at_start + @missing_at_end < @first.grain.months }
+  claim @unfinished <= @diagonals.size
+  claim if @missing_at_end > 0 { @unfinished == @diagonals.size }
   claim every calendar, diagonal in @diagonals { diagonal.size == calendar + 1 }
   claim (@first.number + @diagonals.size) * @first.grain.months <= period.calendar_months
 
@@ -98,7 +108,7 @@ pub fn Triangle.new(first: Period, form: Form) -> Triangle<T> {
   claim result.first == first and result.form == form and result.size() == 0
   claim result.first_month() == first.first_month()
 
-  Triangle { first, form, diagonals: [], missing_at_start: 0, missing_at_end: 0 }
+  Triangle { first, form, diagonals: [], missing_at_start: 0, missing_at_end: 0, unfinished: 0 }
 }
 
 // The number of diagonals, which is also the number of origins and of ages.
@@ -128,7 +138,7 @@ pub fn Triangle.add_diagonal(edit self, calendar: Period, values: [T])
   claim succeeds
     == (calendar.grain == @first.grain
       and calendar.number == @first.number + (old self).size()
-      and old @missing_at_end == 0
+      and old @unfinished == 0
       and values.size == (old self).size() + 1
       and values.all(value => value.is_valid()))
 
@@ -148,7 +158,7 @@ pub fn Triangle.add_diagonal(edit self, calendar: Period, values: [T])
   if offset < @size() { fail BadDiagonal.already_added(calendar) }
 
   // The rest of that period would be left as a hole in the past.
-  if @missing_at_end > 0 { fail BadDiagonal.after_partial(@period_at(@size() - 1)) }
+  if @unfinished > 0 { fail BadDiagonal.after_partial(@period_at(@size() - 1)) }
   if offset > @size() { fail BadDiagonal.skips(@period_at(@size())) }
   if values.size != offset + 1 { fail BadDiagonal.wrong_count(offset + 1, values.size) }
   if values.find_where(value => not value.is_valid()) is some(origin) {
@@ -169,8 +179,10 @@ pub spec fn Triangle.is_true_reason(
   match reason {
     :before_start(first) => first == @first and calendar.number < first.number
     :already_added(added) => added == calendar and @first.number <= added.number < next
-    :after_partial(latest) =>
-      @latest() == latest and @end_month() < latest.end_month() and calendar.number >= next
+    :after_partial(latest) => @latest() == latest
+      and @cell(@size() - 1, 0) is :partial(_)
+      and @unfinished > 0
+      and calendar.number >= next
     :skips(missing) => @first.plus(@size()) == missing and calendar.number > next
     :wrong_count(expected, given) =>
       expected == @size() + 1 and given == values.size and given != expected
@@ -279,9 +291,11 @@ fn Triangle.cell(self, origin: Int, age: Int) -> Cell<T> {
   calendar = origin + age
   value = @diagonals[calendar][origin]
   starts_late = origin == 0 and @missing_at_start > 0
-  ends_early = calendar == @size() - 1 and @missing_at_end > 0
+  ends_early = calendar == @size() - 1 and @is_unfinished(origin)
   if starts_late or ends_early { :partial(value) } else { :observed(value) }
 }
+
+fn Triangle.is_unfinished(self, origin: Int) -> Bool { origin >= @size() - @unfinished }
 
 fn Triangle.offset_of(self, given: Period) -> Int fails WrongGrain {
   claim if fails WrongGrain(wrong) {

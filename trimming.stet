@@ -14,7 +14,7 @@ pub fn Triangle.as_of(self, date: time.Date) -> Triangle<T> {
   claim result.first_month() == @first_month()
 
   // If a diagonal goes, then those that stay are whole, and the next can be added.
-  claim if result.size() == @size() { identical(result, self) } else { result.missing_at_end == 0 }
+  claim if result.size() == @size() { identical(result, self) } else { result.unfinished == 0 }
 
   // Nothing that's kept counts a month after the date's.
   claim if result.size() > 0 { result.end_month() <= date.year * 12 + date.month }
@@ -31,6 +31,7 @@ pub fn Triangle.as_of(self, date: time.Date) -> Triangle<T> {
     diagonals: @diagonals[..size],
     missing_at_start: @missing_at_start,
     missing_at_end: 0,
+    unfinished: 0,
   }
 }
 
