@@ -1,6 +1,6 @@
 // Compares a forecast with a slow model of the ticket's words. The model reads a triangle's cells
 // as a user would, works each answer out from scratch, and keeps its fractions exact.
-import triangles { Amount, BadChoice, Cell, Forecast, Form, Grain, OwnFactor, Triangle }
+import triangles { Amount, BadChoice, Cell, Forecast, Form, Grain, OwnFactor, Period, Triangle }
 import ./helpers { after, built }
 
 type Usd = Decimal(2)
@@ -150,6 +150,7 @@ fn expect_differences<T: Modeled>(forecast: Forecast<T>, totals: Forecast<T>, st
 
 type Count = Int where -3 <= it <= 9
 type Months = Int where 0 <= it <= 15
+type BranchMonths = Int where 0 <= it <= 4
 type Start = january | february | march
 type OwnFactors = List<Own> where it.size <= 3
 
@@ -158,6 +159,7 @@ data Case {
   months: Months,
   start: Start,
   is_quarterly: Bool,
+  branch_months: BranchMonths,
   window: Window?,
   own: OwnFactors,
 }
@@ -170,7 +172,16 @@ fn Case.totals<T: Modeled>(self) -> Triangle<T> {
     calendar => @cells[calendar][..calendar + 1].map(count => T.of_count(count)),
   )
   months = built<T>("2026-0{Int(@start) + 1}", :running_totals, diagonals)
-  if @is_quarterly { months.coarsened(:quarter) } else { months }
+  if not @is_quarterly { return months }
+  quarters = months.coarsened(:quarter)
+
+  // This branch stops in the latest quarter's first month, so its groups' cells there are partial.
+  count = min(@branch_months, size)
+  if count == 0 { return quarters }
+  latest = quarters.latest() else panic("it has a month")
+  first = after(Period.containing(latest.first_day(), :month), 1 - count)
+  branch = built<T>("{first}", :running_totals, diagonals[..count])
+  quarters.combined_with(branch.coarsened(:quarter))
 }
 
 fn compare<T: Modeled>(case: Case) {
@@ -197,7 +208,7 @@ fn compare<T: Modeled>(case: Case) {
   }
 }
 
-test "a forecast agrees with the model, in both forms" (case: Case) {
+fn compare_each_type(case: Case) {
   // Many sets of own factors are refused, so each triangle is tried with fewer of them too.
   for count in 0..=case.own.size {
     fewer = Case { ..case, own: case.own[..count] }
@@ -205,4 +216,12 @@ test "a forecast agrees with the model, in both forms" (case: Case) {
     compare<Usd>(fewer)
     compare<F64>(fewer)
   }
+}
+
+test "a forecast agrees with the model, in both forms" (case: Case) {
+  compare_each_type(Case { ..case, branch_months: 0 })
+}
+
+test "a forecast of combined quarters agrees with the model" (case: Case) {
+  compare_each_type(Case { ..case, is_quarterly: true })
 }

@@ -71,3 +71,29 @@ test "a sum fails exactly when its answer doesn't fit" (
   expect_same_sums<Tokens>(diagonals, form, grain)
   expect_same_sums<F64>(diagonals, form, grain)
 }
+
+fn expect_same_combination<T: Huge>(one: [List<Int>], later: [List<Int>], form: Form) {
+  start = "2026-0{1 + one.size - later.size}"
+  counts = cells_of(built<Int>("2026-01", form, one).combined_with(built<Int>(start, form, later)))
+  a = built<T>("2026-01", form, one.map(diagonal => diagonal.map(count => T.of_count(count))))
+  b = built<T>(start, form, later.map(diagonal => diagonal.map(count => T.of_count(count))))
+  if counts.filter_map(cell => cell.value_so_far()).all(count => fits(count)) {
+    expect cells_of(a.combined_with(b)) == counts.map(cell => enlarged<T>(cell))
+    expect b.combined_with(a) == a.combined_with(b)
+  } else {
+    expect a.combined_with(b) fails Overflow {}
+    expect b.combined_with(a) fails Overflow {}
+  }
+}
+
+test "combining fails exactly when a cell doesn't fit" (cells: [[[Count; 3]; 3]; 2], form: Form) {
+  diagonals = cells.map(square => {
+    List.filled_by(3, calendar => square[calendar][..calendar + 1].map(count => Int(count)))
+  })
+
+  for size in 0..=3 {
+    expect_same_combination<Int>(diagonals[0], diagonals[1][..size], form)
+    expect_same_combination<Tokens>(diagonals[0], diagonals[1][..size], form)
+    expect_same_combination<F64>(diagonals[0], diagonals[1][..size], form)
+  }
+}

@@ -1,7 +1,7 @@
 // Compares a triangle with a plain list of what happened in which month, through any series of
 // calls. The model works out each cell from the spec's words, and shares no code with the package.
 import time
-import triangles { Amount, BadDiagonal, Cell, Form, Grain, Period, TooFine, Triangle }
+import triangles { Amount, BadDiagonal, Behind, Cell, Form, Grain, Period, TooFine, Triangle }
 
 type Usd = Decimal(2)
 
@@ -25,7 +25,17 @@ F64 is Counted {
 data Event { origin: Int, calendar: Int, amount: Int }
 
 // The groups that began from the month `start` on have been followed in each month before `end`.
-data Model { width: Int, form: Form, start: Int, end: Int, events: List<Event> = [] }
+// If it was combined since its latest diagonal came, some of its branches may have stopped sooner.
+data Model {
+  width: Int,
+  form: Form,
+  start: Int,
+  end: Int,
+  events: List<Event> = [],
+  branches: List<Branch> = [],
+}
+
+data Branch { start: Int, end: Int }
 
 fn Model.first(self) -> Int { @start / @width }
 
@@ -58,6 +68,7 @@ fn Model.cell<T: Counted>(self, origin: Int, calendar: Int) -> Cell<T> {
   for began in origin * @width..(origin + 1) * @width {
     for month in max(began, calendar * @width)..(calendar + 1) * @width {
       if began >= @start and month < @end { seen += 1 } else { unseen += 1 }
+      unseen += @branches.count(branch => began >= branch.start and month >= branch.end)
     }
   }
 
@@ -68,16 +79,19 @@ fn Model.cell<T: Counted>(self, origin: Int, calendar: Int) -> Cell<T> {
 
 type Count = Int where 1 <= it <= 9
 type MonthOffset = Int where 0 <= it <= 60
+type Lead = Int where -2 <= it <= 2
 
 type Step =
   | grow(count: Count, seed: u8)
   | convert(Form)
   | coarsen(Grain)
   | trim(month: MonthOffset, is_last_day: Bool)
+  | combine(months: Count, lead: Lead, seed: u8)
 
 fn grow<T: Counted>(edit triangle: Triangle<T>, edit model: Model, seed: Int) {
   next = model.next()
-  if model.end > model.start and model.end % model.width != 0 {
+  ends = model.branches.map(branch => branch.end) + [model.end]
+  if model.end > model.start and ends.any(end => end % model.width != 0) {
     values = List.filled(next - model.first() + 1, T.of_count(0))
     expect triangle.add_diagonal(model.period(next), values) fails BadDiagonal(reason)
       and reason == :after_partial(model.period(next - 1))
@@ -86,6 +100,7 @@ fn grow<T: Counted>(edit triangle: Triangle<T>, edit model: Model, seed: Int) {
 
   var values = List<T>()
   model.end = (next + 1) * model.width
+  model.branches.clear()
   for origin in model.first()..=next {
     amount = (seed + origin * 31 + next * next) % 23 - 8
     model.events.push(Event {
@@ -105,16 +120,55 @@ fn trim<T: Counted>(edit triangle: Triangle<T>, edit model: Model, month: Int, i
   triangle = triangle.as_of(if is_last_day { whole.last_day() } else { whole.first_day() })
   while model.end > model.start and model.end > month + if is_last_day { 1 } else { 0 } {
     model.end = max(model.start, (model.next() - 1) * model.width)
+    model.branches.clear()
   }
 
   end = model.end
   model.events.retain(event => event.calendar < end)
 }
 
+// Whether a calendar period that one has added is in the other's future.
+fn Model.is_ahead_of(self, other: Model) -> Bool {
+  calendars = List.filled_by(@next() - @first(), offset => @first() + offset)
+  calendars.any(calendar => other.cell<Int>(other.first(), calendar) is :future)
+}
+
+// Combines it with a branch that has been followed in the months start..end.
+fn combine<T: Counted>(edit triangle: Triangle<T>, edit model: Model, branch: Branch, seed: Int) {
+  var other = Model { width: 1, form: model.form, start: branch.start, end: branch.start }
+  var months = Triangle<T>.new(other.period(branch.start), model.form)
+  for _ in branch.start..branch.end { grow(edit months, edit other, seed) }
+  other.width = model.width
+  added = months.coarsened(triangle.first.grain)
+
+  if model.is_ahead_of(other) or other.is_ahead_of(model) {
+    expected = Behind {
+      missing: model.period(min(model.next(), other.next())),
+      latest: model.period(max(model.next(), other.next()) - 1),
+    }
+
+    expect triangle.combined_with(added) fails Behind(refusal) and refusal == expected
+    expect added.combined_with(triangle) fails Behind(refusal) and refusal == expected
+    return
+  }
+
+  expect added.combined_with(triangle) == triangle.combined_with(added)
+  triangle = triangle.combined_with(added)
+  begun = [Branch { start: model.start, end: model.end }, branch].filter(one => one.end > one.start)
+  model.start = min(model.start, branch.start)
+  model.end = begun.map(one => one.end).max() else model.start
+  model.branches.extend(begun)
+  model.events.extend(other.events)
+}
+
 fn take_step<T: Counted>(edit triangle: Triangle<T>, edit model: Model, step: Step) {
   match step {
     :grow(count, seed) => for _ in 0..count { grow(edit triangle, edit model, seed) }
     :trim(month, is_last_day) => trim(edit triangle, edit model, month, is_last_day)
+    :combine(months, lead, seed) => {
+      end = model.end + lead
+      combine(edit triangle, edit model, Branch { start: max(end - months, 24), end }, seed)
+    }
     :convert(form) => {
       triangle = if form is :increments {
         triangle.to_increments()
@@ -195,3 +249,29 @@ test "every first month and length coarsens as the model does" {
 }
 
 test "floats coarsen as the model does" { coarsen_each_length<F64>(each(24..36), each(Form.all)) }
+
+// The first branch's quarters are combined with the second's, and then go through each other call.
+fn combine_quarters(one: Branch, other: Branch, form: Form) {
+  var model = Model { width: 1, form, start: one.start, end: one.start }
+  var triangle = Triangle<Int>.new(model.period(one.start), form)
+  for _ in one.start..one.end { grow(edit triangle, edit model, 5) }
+  take_step(edit triangle, edit model, :coarsen(:quarter))
+  combine(edit triangle, edit model, other, 11)
+  expect_same(triangle, model)
+  for step in [Step.coarsen(:year), :grow(1, 0), :trim(34, true), :convert(:running_totals)] {
+    var next = copy triangle, expected = copy model
+    take_step(edit next, edit expected, step)
+    expect_same(next, expected)
+  }
+}
+
+test "any two spans of months around a year's end combine as the model does" {
+  start = each(30..38)
+  other_start = each(30..38)
+  form = each(Form.all)
+  for end in start..=38 {
+    for other_end in other_start..=38 {
+      combine_quarters(Branch { start, end }, Branch { start: other_start, end: other_end }, form)
+    }
+  }
+}
