@@ -17,6 +17,7 @@ pub fn Triangle.coarsened(self, grain: Grain) -> Triangle<T> fails TooFine | Ove
     result.first_month() == @first_month() and result.end_month() == @end_month()
   }
 
+  claim if succeeds and result.missing_at_end == 0 { result.unfinished == @unfinished_by(grain) }
   claim if T.is_exact and succeeds { result.is_summed_from(self) }
   claim if T.is_exact and succeeds { result.total_units() == @total_units() }
 

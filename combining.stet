@@ -6,6 +6,34 @@ part of triangles
 // other has yet to add, since that would count the other's future as zero.
 pub fn Triangle.combined_with(self, other: Triangle<T>) -> Triangle<T>
     fails WrongGrain | WrongForm | Behind | Overflow {
+  spec is_same_grain = other.first.grain == @first.grain
+  spec is_alike = is_same_grain and other.form == @form
+
+  claim never panics
+  claim (fails WrongGrain) == not is_same_grain
+  claim if fails WrongGrain(wrong) {
+    wrong.expected == @first.grain and wrong.given == other.first.grain
+  }
+
+  claim (fails WrongForm) == (is_same_grain and other.form != @form)
+  claim if fails WrongForm(wrong) { wrong.expected == @form and wrong.given == other.form }
+  claim (fails Behind) == (is_alike and (@is_behind(other) or other.is_behind(self)))
+  claim if fails Overflow(_) {
+    if @first_month() <= other.first_month() {
+      @overflows_with(other)
+    } else {
+      other.overflows_with(self)
+    }
+  }
+
+  claim if succeeds {
+    if @first_month() <= other.first_month() {
+      result.is_sum_of(self, other)
+    } else {
+      result.is_sum_of(other, self)
+    }
+  }
+
   if other.first.grain != @first.grain {
     fail WrongGrain { expected: @first.grain, given: other.first.grain }
   }
@@ -25,15 +53,19 @@ fn Triangle.check_not_behind(self, other: Triangle<T>) fails Behind {
 // Adds a triangle that starts no earlier, and is either empty or has the same latest period. So
 // each of its cells is one of this triangle's.
 fn Triangle.plus_later(self, later: Triangle<T>) -> Triangle<T> fails Overflow {
+  proved require @can_hold(later)
+  claim never panics
+  claim if succeeds { result.is_sum_of(self, later) } else { @overflows_with(later) }
+
   if later.size() == 0 { return self }
   shift = later.first.number - @first.number
-  var diagonals = copy @diagonals
-  for calendar, values in later.diagonals {
-    edit sums = diagonals[shift + calendar]
-    for origin, value in values {
-      sums[shift + origin] = sums[shift + origin].plus(value) else fail Overflow {}
-    }
-  }
+  diagonals = List.filled_by(@size(), calendar => {
+    List.filled_by(calendar + 1, origin => {
+      value = @diagonals[calendar][origin]
+      if origin < shift { return value }
+      value.plus(later.diagonals[calendar - shift][origin - shift]) else fail Overflow {}
+    })
+  })
 
   // The sum counts every month that either does, so trimming keeps it only once they've all ended.
   Triangle {
@@ -42,4 +74,55 @@ fn Triangle.plus_later(self, later: Triangle<T>) -> Triangle<T> fails Overflow {
     missing_at_end: min(@missing_at_end, later.missing_at_end),
     unfinished: max(@unfinished, later.unfinished),
   }
+}
+
+// Whether the other triangle has a calendar period that's in this one's future.
+pub spec fn Triangle.is_behind(self, other: Triangle<T>) -> Bool {
+  other.size() > 0 and other.first.number + other.size() > @first.number + @size()
+}
+
+pub spec fn Triangle.can_hold(self, later: Triangle<T>) -> Bool {
+  later.first.grain == @first.grain
+    and later.form == @form
+    and @first_month() <= later.first_month()
+    and not @is_behind(later)
+    and not later.is_behind(self)
+}
+
+// Whether this has the earlier triangle's periods, and each cell is the sum of the two.
+pub spec fn Triangle.is_sum_of(self, earlier: Triangle<T>, later: Triangle<T>) -> Bool {
+  earlier.can_hold(later)
+    and @first == earlier.first
+    and @form == earlier.form
+    and @size() == earlier.size()
+    and @missing_at_start == earlier.missing_at_start
+    and @missing_at_end
+      == (if later.size() == 0 {
+        earlier.missing_at_end
+      } else {
+        min(earlier.missing_at_end, later.missing_at_end)
+      })
+    and @unfinished == max(earlier.unfinished, later.unfinished)
+    and every calendar in 0..@size() {
+      every origin in 0..=calendar {
+        earlier.added_to(later, origin, calendar) is some(sum)
+          and identical(@diagonals[calendar][origin], sum)
+      }
+    }
+}
+
+pub spec fn Triangle.overflows_with(self, later: Triangle<T>) -> Bool {
+  any calendar in 0..@size() {
+    any origin in 0..=calendar { @added_to(later, origin, calendar) is none }
+  }
+}
+
+// A cell plus the later triangle's, if it has one there, as their type adds.
+pub spec fn Triangle.added_to(self, later: Triangle<T>, origin: Int, calendar: Int) -> T? {
+  require 0 <= origin <= calendar < @size()
+
+  shift = later.first.number - @first.number
+  value = @diagonals[calendar][origin]
+  if origin < shift or calendar - shift >= later.size() { return value }
+  value.plus(later.diagonals[calendar - shift][origin - shift])
 }

@@ -143,7 +143,7 @@ pub proof fn only_the_past_has_values<T: Amount>(triangle: Triangle<T>, origin: 
 }
 
 // A new triangle's observations begin with its first period, and an added diagonal counts all of
-// its own. So only coarsening makes a cell partial.
+// its own. So only coarsening makes a cell partial, and combining can only pass that on.
 pub proof fn a_fully_covered_cell_is_observed<T: Amount>(
   triangle: Triangle<T>,
   origin: Period,
@@ -154,8 +154,24 @@ pub proof fn a_fully_covered_cell_is_observed<T: Amount>(
   spec is_covered = origin.number <= calendar.number
     and triangle.first_month() <= origin.first_month()
     and calendar.end_month() <= triangle.end_month()
+    and not triangle.is_in_uneven_end(origin, calendar)
 
   claim (triangle.at_origin_calendar(origin, calendar).value() is not none) == is_covered
+}
+
+// That exception is only for what has been combined. A new triangle ends evenly, and so does one
+// that has just accepted a diagonal.
+pub proof fn only_combining_makes_an_uneven_end<T: Amount>(
+  triangle: Triangle<T>,
+  date: time.Date,
+  grain: Grain,
+) {
+  require not triangle.ends_unevenly()
+
+  claim not triangle.as_of(date).ends_unevenly()
+  claim if triangle.coarsened(grain) returns coarse { not coarse.ends_unevenly() }
+  claim if triangle.to_running_totals() returns totals { not totals.ends_unevenly() }
+  claim if triangle.to_increments() returns steps { not steps.ends_unevenly() }
 }
 
 // The new period reads as it was given, and every other cell reads as it did.
@@ -456,6 +472,7 @@ pub proof fn an_incomplete_cell_has_no_value<T: Amount>(
 }
 
 // A coarse cell is partial only if a part is unobserved: that of its first origin and last period.
+// After an uneven end it may be that of its last origin instead.
 pub proof fn a_partial_cell_lacks_a_part<T: Amount>(
   fine: Triangle<T>,
   origin: Period,
@@ -468,8 +485,13 @@ pub proof fn a_partial_cell_lacks_a_part<T: Amount>(
     grain = fine.first.grain
     oldest = Period { grain, number: origin.first_month() / grain.months }
     last = Period { grain, number: (calendar.end_month() - 1) / grain.months }
-    is_part(oldest, last, origin, calendar)
-      and fine.at_origin_calendar(oldest, last) is not :observed(_)
+    newest = Period { grain, number: (origin.end_month() - 1) / grain.months }
+    lacks_oldest = (is_part(oldest, last, origin, calendar)
+      and fine.at_origin_calendar(oldest, last) is not :observed(_))
+    lacks_oldest
+      or (fine.ends_unevenly()
+        and is_part(newest, last, origin, calendar)
+        and fine.at_origin_calendar(newest, last) is not :observed(_))
   }
 }
 
@@ -496,6 +518,7 @@ pub proof fn a_coarse_value_comes_from_a_part<T: Amount>(
 // Each method also claims it for itself, since that's what an importer's `must not panic` reads.
 pub fn no_call_panics<T: Amount>(
   edit triangle: Triangle<T>,
+  second: Triangle<T>,
   period: Period,
   other: Period,
   age: Int,
@@ -520,6 +543,7 @@ pub fn no_call_panics<T: Amount>(
   _ = triangle.as_of(date)
   _ = triangle.through(period)
   _ = triangle.coarsened(grain) catch _ {}
+  _ = triangle.combined_with(second) catch _ {}
   _ = triangle.grand_total() catch _ {}
   triangle.add_diagonal(period, values) catch _ {}
 }

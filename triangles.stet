@@ -106,7 +106,7 @@ Triangle is Equal
 // Makes an empty triangle, whose periods are all as long as `first`.
 pub fn Triangle.new(first: Period, form: Form) -> Triangle<T> {
   claim result.first == first and result.form == form and result.size() == 0
-  claim result.first_month() == first.first_month()
+  claim result.first_month() == first.first_month() and not result.ends_unevenly()
 
   Triangle { first, form, diagonals: [], missing_at_start: 0, missing_at_end: 0, unfinished: 0 }
 }
@@ -179,10 +179,7 @@ pub spec fn Triangle.is_true_reason(
   match reason {
     :before_start(first) => first == @first and calendar.number < first.number
     :already_added(added) => added == calendar and @first.number <= added.number < next
-    :after_partial(latest) => @latest() == latest
-      and @cell(@size() - 1, 0) is :partial(_)
-      and @unfinished > 0
-      and calendar.number >= next
+    :after_partial(latest) => @latest() == latest and @unfinished > 0 and calendar.number >= next
     :skips(missing) => @first.plus(@size()) == missing and calendar.number > next
     :wrong_count(expected, given) =>
       expected == @size() + 1 and given == values.size and given != expected
@@ -319,4 +316,13 @@ internal fn Triangle.first_month(self) -> Int { @first.first_month() + @missing_
 internal fn Triangle.end_month(self) -> Int {
   if @size() == 0 { return @first_month() }
   (@first.number + @size()) * @first.grain.months - @missing_at_end
+}
+
+// Whether some groups haven't finished the latest period, though it counts all of its months.
+internal spec fn Triangle.ends_unevenly(self) -> Bool { @unfinished > 0 and @missing_at_end == 0 }
+
+// Whether a cell is one of those that an uneven end leaves partial.
+internal spec fn Triangle.is_in_uneven_end(self, origin: Period, calendar: Period) -> Bool {
+  next = @first.number + @size()
+  @ends_unevenly() and calendar.number == next - 1 and origin.number >= next - @unfinished
 }

@@ -39,6 +39,7 @@ fn make_every_call<T: Amount>(first: Period, amount: T) -> T {
   _ = (triangle.row(first), triangle.diagonal(first))
   _ = triangle.column(0).map(entry => entry.calendar())
   _ = triangle.as_of(first.first_day())
+  _ = triangle.combined_with(triangle)
   make_every_forecast_call(triangle)
   triangle.through(first).to_running_totals().coarsened(:year).to_increments().grand_total()
 }
