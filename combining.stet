@@ -18,6 +18,7 @@ pub fn Triangle.combined_with(self, other: Triangle<T>) -> Triangle<T>
   claim (fails WrongForm) == (is_same_grain and other.form != @form)
   claim if fails WrongForm(wrong) { wrong.expected == @form and wrong.given == other.form }
   claim (fails Behind) == (is_alike and (@is_behind(other) or other.is_behind(self)))
+  claim if fails Behind(gap) { @is_behind_by(gap, other) or other.is_behind_by(gap, self) }
   claim if fails Overflow(_) {
     if @first_month() <= other.first_month() {
       @overflows_with(other)
@@ -81,6 +82,11 @@ pub spec fn Triangle.is_behind(self, other: Triangle<T>) -> Bool {
   other.size() > 0 and other.first.number + other.size() > @first.number + @size()
 }
 
+pub spec fn Triangle.is_behind_by(self, gap: Behind, other: Triangle<T>) -> Bool {
+  @is_behind(other) and @first.plus(@size()) == gap.missing and other.latest() == gap.latest
+}
+
+// Whether two triangles may be combined, and this one starts no later.
 pub spec fn Triangle.can_hold(self, later: Triangle<T>) -> Bool {
   later.first.grain == @first.grain
     and later.form == @form
@@ -125,4 +131,10 @@ pub spec fn Triangle.added_to(self, later: Triangle<T>, origin: Int, calendar: I
   value = @diagonals[calendar][origin]
   if origin < shift or calendar - shift >= later.size() { return value }
   value.plus(later.diagonals[calendar - shift][origin - shift])
+}
+
+// Whether it has a cell there whose groups weren't all followed to the end of its calendar period.
+internal spec fn Triangle.stops_short(self, origin: Period, age: Int) -> Bool {
+  offset = origin.number - @first.number
+  age >= 0 and offset + age == @size() - 1 and offset >= @size() - @unfinished
 }

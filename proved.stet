@@ -4,7 +4,7 @@ import time
 import ./amount { is_whole }
 import ./triangles { Amount, Cell, Forecast, Grain, OwnFactor, Period, Quarter, Triangle }
 
-part proved_forecasts
+part proved_combining, proved_forecasts
 
 pub proof fn ints_are_whole(count: Int) {
   claim is_whole<Int>() and Amount.is_valid(count) and Amount.exact_units(count) == count

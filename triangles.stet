@@ -13,7 +13,7 @@ import ./tally { Tally }
 
 part coarsening, combining, converting, forecast_cells, forecasting, printing, summing, to_come
 part trimming
-part proofs/forecast, proofs/forms, proofs/grand_total, proofs/magnitude
+part proofs/combining, proofs/forecast, proofs/forms, proofs/grand_total, proofs/magnitude
 
 pub trait Amount = amount.Amount
 pub type Grain = period.Grain
