@@ -58,6 +58,7 @@ it reads.
 | `to_running_totals()`, `to_increments()` | Convert it, unless it has that form already. |
 | `as_of(date)`, `through(period)` | Trim it to the diagonals that were known at the end of that day or period. |
 | `coarsened(grain)` | Regroups it by `:quarter` or `:year`, in either form. It fails with `TooFine` for a shorter period than its own. |
+| `combined_with(other)` | Adds two triangles of one grain and form, cell by cell. |
 | `grand_total()` | Adds up all the increments, or the latest diagonal of running totals. |
 
 A cell's `value()` is none unless it's fully observed, and `value_so_far()` accepts a partial one
@@ -73,6 +74,41 @@ what March's group did in April is at age 1 of the first quarter. The latest dia
 its quarter or year is unfinished, and the first row is partial if the triangle starts partway
 through one. That row stays partial in any diagonals that you add later. A cell with no observed
 part is still future.
+
+## Combining
+Two branches, or payments and reserves, add up to a triangle like any other.
+
+```stet
+import local/triangles { Period, Triangle }
+
+fn main() {
+  var north = Triangle<Int>.new(Period.month(2026, 1), :increments)
+  north.add_diagonal(Period.month(2026, 1), [100])
+  north.add_diagonal(Period.month(2026, 2), [60, 120])
+  north.add_diagonal(Period.month(2026, 3), [0, 70, 90])
+
+  var west = Triangle<Int>.new(Period.month(2026, 2), :increments)
+  west.add_diagonal(Period.month(2026, 2), [7])
+  west.add_diagonal(Period.month(2026, 3), [3, 4])
+
+  Console.print("{north.combined_with(west)}")
+}
+```
+```text
+origin     0   1  2
+2026-01  100  60  0
+2026-02  127  73  .
+2026-03   94   .  .
+```
+The result starts with the earlier of the two, since a branch that opened later has nothing for the
+older groups. **But both have to be up to date.** If one has a calendar period that the other has
+yet to add, the call fails with `Behind`, and doesn't count the other's future as zero. Add the
+missing diagonals, or trim the one that's ahead with `through`. An empty triangle is behind too,
+unless it starts after the other's latest period, or both are empty.
+
+It fails with `WrongGrain` or `WrongForm` if those differ, naming both, and with `Overflow` if a
+cell doesn't fit its type. With coarse triangles, a cell is partial if a triangle that has it stops
+partway through its calendar period, or if neither had begun by the start of its origin.
 
 ## Forecasts
 A forecast says what each group will come to, if it grows as the older ones did.
@@ -141,15 +177,15 @@ factor or an estimate doesn't fit its type. `to_come` and `sum_to_come` do if an
 doesn't.
 
 ## What's proved
-The proofs hold for triangles of any size. The laws about several calls are in proved.stet and
-proved_forecasts.stet.
+The proofs hold for triangles of any size. The laws about several calls are in proved.stet,
+proved_combining.stet and proved_forecasts.stet.
 
 **For Ints, Decimals and floats**
 - Any two of origin, age and calendar period find the same cell. Rows, columns and diagonals list
   those same cells.
 - A cell has an amount exactly when it's inside the triangle and its calendar period has been added.
   Its `value()` is none exactly when it's partial, future or outside. Only a triangle that has been
-  coarsened has partial cells.
+  coarsened, or combined from one that was, has partial cells.
 - An added diagonal reads back as it was given, and no other cell changes. The next diagonal is
   accepted if it has a finite value for each origin and doesn't follow an unfinished period.
 - A refused diagonal changes nothing. The reason that's given is true, and names the right period.
@@ -158,6 +194,13 @@ proved_forecasts.stet.
   ended by then, and otherwise makes it future. The form and the first period stay as they were.
 - A coarse cell has an amount exactly when one of its parts has, and is then partial exactly when
   one of its parts isn't fully observed.
+- Combining gives the same triangle in either order. Each cell is the sum of the two amounts, as
+  their type adds, or the one amount. It's future exactly when it's future in one of the two, and
+  partial exactly as described above. Trimming the result keeps no cell that would be future in
+  either of the two, trimmed to the same date.
+- Combining is refused exactly for different grains, different forms, a triangle that's behind or a
+  cell that doesn't fit. It gives the first of those that applies, and names the right grains, forms
+  or periods.
 - A month, quarter or year begins and ends on the calendar's days for it.
 - No call on a triangle panics, short of running out of memory. That leaves out printing. A program
   that says `must not panic` can make these calls, which test/importer.sh tries.
@@ -168,6 +211,7 @@ proved_forecasts.stet.
 - Each coarse cell has the exact amount of its parts, and the grand total is the exact sum.
   They overflow only if that cell or that total doesn't fit, whatever the order of the amounts.
 - A triangle that has a grand total has the same one once it's been coarsened or converted.
+- A combined triangle's grand total is the sum of the two grand totals, if those and their sum fit.
 - Converting and then coarsening gives the same triangle as the other order, if neither overflows.
 - If the cells add up to less than 2^63 units with their signs ignored, nothing overflows in
   coarsening, or in the grand total before or after it. That's so for every triangle whose amounts
@@ -204,6 +248,7 @@ running out of memory.
 - When a forecast is refused, and with which reason, and the sum to come of floats.
 - That a forecast's time is proportional to its cells. test/large_forecast.stet makes one of 9
   million cells.
+- That combining takes time in proportion to the cells. test/large_combination.stet makes 18 million.
 - The amounts in a coarse cell or a grand total of floats, and when those overflow.
 - Parsing and printing periods, printed tables, and the wording of failures.
 - Which reason a refused diagonal gets if several are true.

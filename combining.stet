@@ -82,6 +82,7 @@ pub spec fn Triangle.is_behind(self, other: Triangle<T>) -> Bool {
   other.size() > 0 and other.first.number + other.size() > @first.number + @size()
 }
 
+// Whether a refusal is true, and names this one's next period and the other's latest.
 pub spec fn Triangle.is_behind_by(self, gap: Behind, other: Triangle<T>) -> Bool {
   @is_behind(other) and @first.plus(@size()) == gap.missing and other.latest() == gap.latest
 }
@@ -117,6 +118,7 @@ pub spec fn Triangle.is_sum_of(self, earlier: Triangle<T>, later: Triangle<T>) -
     }
 }
 
+// Whether the sum at some cell is too large for its type.
 pub spec fn Triangle.overflows_with(self, later: Triangle<T>) -> Bool {
   any calendar in 0..@size() {
     any origin in 0..=calendar { @added_to(later, origin, calendar) is none }
