@@ -54,9 +54,11 @@ fn Triangle.check_not_behind(self, other: Triangle<T>) fails Behind {
 // Adds a triangle that starts no earlier, and is either empty or has the same latest period. So
 // each of its cells is one of this triangle's.
 fn Triangle.plus_later(self, later: Triangle<T>) -> Triangle<T> fails Overflow {
-  proved require @can_hold(later)
+  require later.size() == 0 or (later.latest() == @latest() and later.size() <= @size())
   claim never panics
-  claim if succeeds { result.is_sum_of(self, later) } else { @overflows_with(later) }
+  claim if @can_hold(later) {
+    if succeeds { result.is_sum_of(self, later) } else { @overflows_with(later) }
+  }
 
   if later.size() == 0 { return self }
   shift = later.first.number - @first.number
