@@ -9,7 +9,7 @@
   a cell that neither has would be a hole in the past.
 - **Does that go for an empty triangle too?** Yes, since all its cells are future, unless it starts
   after the other's latest period. So to combine many, I start from one of them and not from a new
-  one. The alternative is to ignore an empty triangle, which would hide a branch that never reported.
+  one. The alternative is to ignore an empty one, which would hide a branch that never reported.
 - **Is a late branch's partial first row still partial once it's combined?** Not if the other
   triangle had begun by the start of that quarter or year. The branch has nothing for the groups
   before it opened, so nothing is missing, just as if I'd combined the months and then coarsened.
@@ -31,8 +31,8 @@
 10. Forecasting leaves the triangle unchanged, never panics, and takes time in proportion to the
     forecast's cells.
 11. Combining two triangles gives the same triangle in either order.
-12. With whole numbers, a combined triangle's grand total is exactly the sum of the two grand totals,
-    where those and their sum fit.
+12. With whole numbers, a combined triangle's grand total is exactly the sum of the two grand
+    totals, where those and their sum fit.
 13. Combining leaves both triangles unchanged, never panics, and takes time in proportion to the
     cells.
 
@@ -66,6 +66,6 @@
 - A partial cell's running total has to fit like any other, or the forecast is refused.
 - Combining refuses different grains first, then different forms, then a triangle that's behind the
   other, and last a cell that's too large.
-- Two triangles may stop in different months of their latest quarter or year. A cell there is partial
-  if it is in either, and then no diagonal can follow. Trimming keeps that diagonal only once the
-  later of those months has ended.
+- Two triangles may stop in different months of their latest quarter or year. A cell there is
+  partial if one that has it stops short, and then no diagonal can follow. Trimming keeps that
+  diagonal only once the later of those months has ended.

@@ -248,7 +248,8 @@ running out of memory.
 - When a forecast is refused, and with which reason, and the sum to come of floats.
 - That a forecast's time is proportional to its cells. test/large_forecast.stet makes one of 9
   million cells.
-- That combining takes time in proportion to the cells. test/large_combination.stet makes 18 million.
+- That combining takes time in proportion to the cells. test/large_combination.stet makes a
+  triangle of 18 million.
 - The amounts in a coarse cell or a grand total of floats, and when those overflow.
 - Parsing and printing periods, printed tables, and the wording of failures.
 - Which reason a refused diagonal gets if several are true.
