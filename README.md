@@ -196,14 +196,13 @@ proved_combining.stet and proved_forecasts.stet.
   one of its parts isn't fully observed.
 - Combining gives the same triangle in either order. Each cell is the sum of the two amounts, as
   their type adds, or the one amount. It's future exactly when it's future in one of the two, and
-  partial exactly as described above. Trimming the result keeps no cell that would be future in
-  either of the two, trimmed to the same date.
+  partial exactly as [Combining](#combining) says.
+- Trimming a combined triangle keeps no cell that either of the two would lose at that date.
 - Combining is refused exactly for different grains, different forms, a triangle that's behind or a
   cell that doesn't fit. It gives the first of those that applies, and names the right grains, forms
   or periods.
 - A month, quarter or year begins and ends on the calendar's days for it.
-- No call on a triangle panics, short of running out of memory. That leaves out printing. A program
-  that says `must not panic` can make these calls, which test/importer.sh tries.
+- No call on a triangle or a forecast panics, unless memory runs out. Printing isn't covered.
 
 **For Ints and Decimals**, whose sums are exact. A unit is 1 in an Int, and 0.01 in a `Decimal(2)`.
 - Converting to running totals and back, or the other way round, gives the same triangle. A
@@ -213,10 +212,9 @@ proved_combining.stet and proved_forecasts.stet.
 - A triangle that has a grand total has the same one once it's been coarsened or converted.
 - A combined triangle's grand total is the sum of the two grand totals, if those and their sum fit.
 - Converting and then coarsening gives the same triangle as the other order, if neither overflows.
-- If the cells add up to less than 2^63 units with their signs ignored, nothing overflows in
-  coarsening, or in the grand total before or after it. That's so for every triangle whose amounts
-  are within 10^9 units of zero. If the cells are increments, their running totals and the grand
-  total of those can be had too.
+- If the cells add up to less than 2^63 units with their signs ignored, you can coarsen the triangle
+  or convert it to running totals, and take the grand total before or after, with no overflow.
+  Every triangle whose amounts are within 10^9 units of zero is that small.
 - Coarsening itself also can't overflow while every amount is within 10^16 units of zero.
 
 These are proved once, for any type that counts in whole units. Int, and each Decimal from
@@ -226,31 +224,32 @@ These are proved once, for any type that counts in whole units. Int, and each De
 difference of two totals, each rounded as F64 rounds it. A conversion fails only if one of those
 isn't finite. Floats round, so a round trip needn't be exact, and two grand totals may differ.
 
-**For forecasts**, whenever the triangle and the choices aren't refused
+**For forecasts** that aren't refused. Where a rule compares two, one may be refused as too large
+though the other isn't.
 - A cell is observed or outside exactly where it is in the triangle, with the same amount. Only an
   observed one has a `value()`.
 - Triangles that differ only in their partial cells' amounts have the same factors and cells.
 - Any two coordinates find the same cell, and rows, columns and diagonals list those cells.
-- An estimated total is the latest fully observed one times each factor from there, rounded once. A
-  group's estimates stop only at a missing factor or the final age. The rounding is only tested.
+- An estimated total is the latest fully observed one times each factor from there, multiplied as
+  floats and rounded once. A group's estimates stop only at a missing factor or the final age.
 - Each own factor is the one that's used at its age, and no observed cell is past the final age.
 - With Ints and Decimals, both forms have the same factors, kinds of cell and amounts to come, and a
   group's increments add up exactly to its running totals.
-- With Ints and Decimals, each amount to come and their sum are exact, and are refused only if an
-  amount or the sum doesn't fit. The sum names exactly the origins whose amounts are unknown.
-
-Making or reading a forecast never panics, whatever the choices. That too leaves out printing and
-running out of memory.
+- With Ints and Decimals, an amount to come is exactly the group's total at the final age less its
+  recorded one, so it's only as precise as that estimate. The sum adds those amounts exactly, and
+  names the origins whose amounts are unknown. Only an amount or a sum that doesn't fit is refused.
 
 **Only tested**
-- A forecast's worked-out factors, which groups count, the window, the exact final age, and
-  rounding. The tests compare these with a model that keeps its fractions exact.
-- When a forecast is refused, and with which reason, and the sum to come of floats.
-- That a forecast's time is proportional to its cells. test/large_forecast.stet makes one of 9
-  million cells.
-- That combining takes time in proportion to the cells. test/large_combination.stet makes a
-  triangle of 18 million.
-- The amounts in a coarse cell or a grand total of floats, and when those overflow.
+- A forecast's worked-out factors, what `factor` returns, which groups count, the window, the exact
+  final age, and which way an estimate rounds. The tests compare these with a model in exact
+  fractions, but let a half fall to either side: in floats, 45 times 0.7 is just under 31.5, and
+  gives 31.
+- When a forecast is refused, and with which reason.
+- With floats, the amounts of coarse cells, grand totals, estimated increments and what's to come,
+  and when those overflow.
+- That forecasting and combining take time in proportion to the cells. The scripts in test/ make a
+  forecast of 9 million cells and a combined triangle of 18 million.
+- That a program that says `must not panic` can make the calls, which test/importer.sh tries.
 - Parsing and printing periods, printed tables, and the wording of failures.
 - Which reason a refused diagonal gets if several are true.
 
