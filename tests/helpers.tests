@@ -36,10 +36,14 @@ pub fn years<T: Amount>(rows: [List<T>]) -> Triangle<T> {
 
 pub fn claims_paid() -> Triangle<Int> { years<Int>([[100, 150, 180], [200, 330], [60]]) }
 
+// Every increment is 10.
+pub fn tens(first: Str, size: Size) -> Triangle<Int> {
+  built<Int>(first, :increments, List.filled_by(size, offset => List.filled(offset + 1, 10)))
+}
+
 // The running totals by quarter of some months in which every increment is 10.
 pub fn quarters_of_tens(first: Str, months: Size) -> Triangle<Int> {
-  diagonals = List.filled_by(months, offset => List.filled(offset + 1, 10))
-  built<Int>(first, :increments, diagonals).coarsened(:quarter).to_running_totals()
+  tens(first, months).coarsened(:quarter).to_running_totals()
 }
 
 // A forecast's rows on one line, parted by slashes.

@@ -1,5 +1,5 @@
 import triangles { Amount, Forecast, Overflow, OwnFactor, WrongGrain }
-import ./helpers { claims_paid, huge, period, quarters_of_tens, rows_of, years }
+import ./helpers { built, claims_paid, huge, period, quarters_of_tens, rows_of, tens, years }
 
 type Usd = Decimal(2)
 
@@ -22,9 +22,35 @@ test "the amounts to come are the same in either form" {
 }
 
 test "what a partial cell has recorded is no longer to come" {
-  expect summary(quarters_of_tens("2026-01", 8).forecast()) == "0 + 30 + ? = 30 without [2026-Q3]"
+  expect summary(quarters_of_tens("2026-01", 8).forecast())
+    == "? + 30 + ? = 30 without [2026-Q1, 2026-Q3]"
   expect summary(quarters_of_tens("2026-02", 11).forecast())
     == "? + 0 + 90 + 180 = 270 without [2026-Q1]"
+}
+
+test "a group that has moved since the final age is left out, in either form" {
+  steps = tens("2026-01", 23).coarsened(:year)
+  paid = each(steps, steps.to_running_totals())
+  expect rows_of(paid.forecast()) == "780 / ?"
+  expect summary(paid.forecast()) == "? + ? = 0 without [2026, 2027]"
+}
+
+test "an own factor that reaches a group's partial cell gives it an amount to come" {
+  paid = tens("2026-01", 23).coarsened(:year).to_running_totals()
+  forecast = paid.forecast(own_factors: [OwnFactor { age: 0, factor: 3.0 }])
+  expect rows_of(forecast) == "780 ~2340 / ? ?"
+  expect summary(forecast) == "240 + ? = 240 without [2027]"
+}
+
+test "a partial cell past the final age leaves 0 to come only if the total is where it was" {
+  (april, expected) = each(
+    ([0, 0, 0, 10], "0 + ? = 0 without [2026-Q2]"),
+    ([5, -5, 0, 10], "0 + ? = 0 without [2026-Q2]"),
+    ([0, -1, 0, 10], "? + ? = 0 without [2026-Q1, 2026-Q2]"),
+  )
+
+  steps = built<Int>("2026-01", :increments, [[10], [0, 10], [0, 0, 10], april]).coarsened(:quarter)
+  expect summary(each(steps, steps.to_running_totals()).forecast()) == expected
 }
 
 test "a group that lacks a factor is left out, until the gap is filled" {
