@@ -161,6 +161,27 @@ pub proof fn to_come_is_the_final_total_less_the_recorded<T: Amount>(
   }
 }
 
+// No group looks finished, or nearly so, once its record shows that it didn't stop at the final
+// age.
+pub proof fn a_group_that_has_moved_on_has_no_amount_to_come<T: Amount>(
+  triangle: Triangle<T>,
+  window: Int?,
+  own: [OwnFactor],
+  origin: Period,
+  age: Int,
+) {
+  require origin.grain == triangle.first.grain
+
+  claim if triangle.forecast(window, own) returns forecast
+      and triangle.to_running_totals() returns totals
+      and age > forecast.final_age()
+      and totals.at_origin_age(origin, forecast.final_age()).value_so_far() is some(final_total)
+      and totals.at_origin_age(origin, age).value_so_far() is some(later)
+      and later != final_total {
+    forecast.to_come(origin) is none
+  }
+}
+
 pub fn no_forecast_call_panics<T: Amount>(
   triangle: Triangle<T>,
   window: Int?,

@@ -64,6 +64,13 @@ fn Model.recorded(self, origin: Int) -> Int? {
     .last()
 }
 
+// Whether a group has a partial cell past the final age, with another total than it had then.
+fn Model.has_moved_on(self, origin: Int) -> Bool {
+  @totals.row(after(@totals.first, origin)).any(entry => {
+    entry.age > @final_age() and entry.cell is :partial(total) and @recorded(origin) != total
+  })
+}
+
 // The model's whole numbers stand for units of any type.
 trait Modeled: Amount {
   of_count(count: Int) -> Self uses nothing
@@ -118,18 +125,17 @@ fn expect_same_factors<T: Modeled>(forecast: Forecast<T>, model: Model) {
 
 // `totals` is the forecast of running totals, whose cells have been compared with the model's.
 fn expect_same_to_come<T: Modeled>(forecast: Forecast<T>, totals: Forecast<T>, model: Model) {
-  var sum: T? = T.zero()
-  finals = totals.column(model.final_age())
-  for offset, entry in finals {
+  var sum: T? = T.zero(), left_out = List<Period>()
+  for offset, entry in totals.column(model.final_age()) {
     recorded = T.of_count(model.recorded(offset) else panic("every group has a cell at age 0"))
-    expected = entry.cell.value_or_estimate()?.minus(recorded)
+    final_total = if model.has_moved_on(offset) { none } else { entry.cell.value_or_estimate() }
+    expected = final_total?.minus(recorded)
     expect forecast.to_come(entry.origin) == expected
-    if expected is some(amount) { sum = sum?.plus(amount) }
+    if expected is some(amount) { sum = sum?.plus(amount) } else { left_out.push(entry.origin) }
   }
 
   expect sum == forecast.sum_to_come().amount
-  expect forecast.sum_to_come().left_out
-    == finals.filter(entry => entry.cell is :unknown).map(entry => entry.origin)
+  expect forecast.sum_to_come().left_out == left_out
 }
 
 fn expect_differences<T: Modeled>(forecast: Forecast<T>, totals: Forecast<T>, steps: Triangle<T>) {
