@@ -35,6 +35,7 @@
     totals, where those and their sum fit.
 13. Combining leaves both triangles unchanged, never panics, and takes time in proportion to the
     cells.
+14. A group whose recorded total has moved since the final age is never given an amount to come.
 
 ## Other rules
 - A late start leaves the first coarse row partial. If nothing began in January, start the months

@@ -166,7 +166,7 @@ An estimated increment is that total less the one before.
 | `factor(age)`, `groups_counted(age)` | Return the factor from that age to the next, if any, and how many groups counted. |
 | `final_age()`, `form()`, `origins()` | Say what the forecast covers. |
 | `at_origin_age`, `at_origin_calendar`, `at_age_calendar`, `row`, `column`, `diagonal` | Read it as a triangle is read. A row ends at the final age. A cell's `value()` is none unless it's observed, and `value_or_estimate()` accepts an estimate too. |
-| `to_come(origin)` | Returns the group's total at the final age, less its latest recorded total up to that age, partial or not. It's none if the first is unknown. |
+| `to_come(origin)` | Returns the group's total at the final age, less its latest recorded total, partial or not. It's none if the first is unknown, or if the group has a partial cell past the final age and its running total has moved since that age. |
 | `sum_to_come()` | Returns the sum of the known amounts as `amount`, and the other origins as `left_out`. |
 
 A `window` of N uses only the newest N groups that count at each age. An own factor replaces the one
@@ -233,6 +233,7 @@ though the other isn't.
 - An estimated total is the latest fully observed one times each factor from there, multiplied as
   floats and rounded once. A group's estimates stop only at a missing factor or the final age.
 - Each own factor is the one that's used at its age, and no observed cell is past the final age.
+- A group whose recorded total has moved since the final age has no amount to come.
 - With Ints and Decimals, both forms have the same factors, kinds of cell and amounts to come, and a
   group's increments add up exactly to its running totals.
 - With Ints and Decimals, an amount to come is exactly the group's total at the final age less its

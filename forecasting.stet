@@ -9,7 +9,7 @@ pub type Forecast<T: Amount> {
   // then the estimated, and a row ends at the final age or where they become unknown.
   totals: List<List<T>>,
 
-  // Each group's latest recorded total up to the final age, partial or not.
+  // Each group's latest recorded total, partial or not. It may be past the final age.
   recorded: List<T>,
 }
   claim @totals.size == @triangle.size() and @recorded.size == @triangle.size()
@@ -33,7 +33,7 @@ pub fn Triangle.forecast(self, window: Int? = none, own_factors: [OwnFactor] = [
       and projection.steps_of(converted.observed_rows(), window, own_factors) returns worked_out
       and identical(result.steps, worked_out)
       and result.extends(converted.observed_rows())
-      and identical(result.recorded, converted.latest_up_to(result.final_age()))
+      and identical(result.recorded, converted.latest_amounts())
   }
 
   running = @to_running_totals()
@@ -41,7 +41,7 @@ pub fn Triangle.forecast(self, window: Int? = none, own_factors: [OwnFactor] = [
   steps = projection.steps_of(observed, window, own_factors)
   totals = observed.map(row => projection.extended(row, steps))
   if @form is :increments and not @estimated_increments_fit(totals) { fail Overflow {} }
-  Forecast { triangle: self, steps, totals, recorded: running.latest_up_to(steps.size) }
+  Forecast { triangle: self, steps, totals, recorded: running.latest_amounts() }
 }
 
 // Whether each group's totals are its observed ones, carried on by this forecast's factors.
@@ -101,14 +101,12 @@ fn Triangle.observed_ages(self, origin: Size) -> Size {
   @size() - origin - if @is_unfinished(origin) { 1 } else { 0 }
 }
 
-// Returns each group's latest amount up to an age, partial or not.
-fn Triangle.latest_up_to(self, age: Size) -> List<T> {
+// Returns each group's latest amount, partial or not.
+fn Triangle.latest_amounts(self) -> List<T> {
   claim result.size == @size()
-  claim every origin, value in result {
-    identical(value, @diagonals[min(origin + age, @size() - 1)][origin])
-  }
+  claim every origin, value in result { identical(value, @diagonals[@size() - 1][origin]) }
 
-  List.filled_by(@size(), origin => @diagonals[min(origin + age, @size() - 1)][origin])
+  @diagonals.last() else []
 }
 
 pub fn Forecast.form(self) -> Form { @triangle.form }

@@ -147,11 +147,15 @@ pub proof fn to_come_is_the_final_total_less_the_recorded<T: Amount>(
   claim if totals.forecast(window, own) returns forecast
       and forecast.to_come(origin) returns to_come {
     latest_age = totals.first.number + totals.size() - 1 - origin.number
-    recorded = totals.at_origin_age(origin, min(latest_age, forecast.final_age()))
+    recorded = totals.at_origin_age(origin, latest_age)
     match forecast.at_origin_age(origin, forecast.final_age()).value_or_estimate() {
-      some(final_total) => to_come is some(known)
-        and recorded.value_so_far() is some(so_far)
-        and known.exact_units() == final_total.exact_units() - so_far.exact_units()
+      some(final_total) => recorded.value_so_far() is some(so_far)
+        and if latest_age > forecast.final_age() and so_far != final_total {
+          to_come is none
+        } else {
+          to_come is some(known)
+            and known.exact_units() == final_total.exact_units() - so_far.exact_units()
+        }
       none => to_come is none
     }
   }
@@ -179,6 +183,11 @@ pub proof fn a_group_that_has_moved_on_has_no_amount_to_come<T: Amount>(
       and totals.at_origin_age(origin, age).value_so_far() is some(later)
       and later != final_total {
     forecast.to_come(origin) is none
+  }
+
+  if triangle.forecast(window, own) returns forecast
+      and triangle.to_running_totals() returns totals {
+    triangles.totals_begin_as_observed(forecast, totals)
   }
 }
 

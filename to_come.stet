@@ -4,8 +4,8 @@ part of triangles
 // The sum of the amounts to come that are known, and the origins of the others, oldest first.
 pub data SumToCome<T: Amount> { amount: T, left_out: List<Period> }
 
-// Returns a group's total at the final age, less its latest recorded total up to that age, partial
-// or not. Returns none if there's no total at the final age.
+// Returns a group's total at the final age, less its latest recorded total, partial or not. Returns
+// none if there's no total at the final age, or the recorded one has moved since that age.
 pub fn Forecast.to_come(self, origin: Period) -> T? fails WrongGrain | Overflow {
   spec offset = origin.number - @triangle.first.number
 
@@ -50,11 +50,18 @@ pub fn Forecast.sum_to_come(self) -> SumToCome<T> fails Overflow {
 fn Forecast.amount_to_come(self, origin: Int) -> T? fails Overflow {
   totals = try @totals.get(origin)
   final_total = try totals.get(@final_age())
+  latest_age = @triangle.size() - 1 - origin
+  if latest_age > @final_age() and @recorded[origin] != final_total { return none }
   final_total.minus(@recorded[origin]) else fail Overflow {}
 }
 
+// Whether a group has a total at the final age, and no other has been recorded since.
 pub spec fn Forecast.has_final_total(self, origin: Int) -> Bool {
-  0 <= origin < @totals.size and @final_age() < @totals[origin].size
+  0 <= origin < @totals.size
+    and @final_age() < @totals[origin].size
+    and if origin + @final_age() < @triangle.size() - 1 {
+      @recorded[origin] == @totals[origin][@final_age()]
+    }
 }
 
 // A group's exact amount to come. Sums count nothing for one that's unknown.
@@ -70,7 +77,7 @@ pub spec fn Forecast.to_come_before(self, origin: Int) -> Int {
   if origin <= 0 { 0 } else { @to_come_before(origin - 1) + @units_to_come(origin - 1) }
 }
 
-// The origins before an offset that have no total at the final age.
+// The origins before an offset whose amounts to come are unknown.
 pub spec fn Forecast.left_out_before(self, origin: Int) -> [Period] {
   require origin <= @triangle.size()
   decreases origin
