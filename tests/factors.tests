@@ -1,15 +1,7 @@
-import triangles { Amount, Forecast, Overflow }
-import ./helpers { built, claims_paid, huge, quarters_of_tens, years }
+import triangles { Overflow }
+import ./helpers { built, claims_paid, factors, huge, quarters_of_tens, years }
 
 type Usd = Decimal(2)
-
-// Each age's factor and how many groups counted, up to the final age.
-fn factors<T: Amount>(forecast: Forecast<T>) -> List<(F64?, Int)> {
-  List.filled_by(
-    forecast.final_age() + 1,
-    age => (forecast.factor(age), Int(forecast.groups_counted(age))),
-  )
-}
 
 test "a factor is a ratio of summed running totals, in either form" {
   forecast = each(claims_paid(), claims_paid().to_increments()).forecast()

@@ -53,5 +53,21 @@ pub fn rows_of<T: Amount>(forecast: Forecast<T>) -> Text {
     .join(" / ")
 }
 
+// Each age's factor and how many groups counted, up to the final age.
+pub fn factors<T: Amount>(forecast: Forecast<T>) -> List<(F64?, Int)> {
+  List.filled_by(
+    forecast.final_age() + 1,
+    age => (forecast.factor(age), Int(forecast.groups_counted(age))),
+  )
+}
+
+// Each group's amount to come, their sum, and the origins that it leaves out.
+pub fn summary<T: Amount>(forecast: Forecast<T>) -> Text {
+  amounts = forecast.origins()
+    .map(origin => if forecast.to_come(origin) is some(amount) { "{amount}" } else { "?" })
+  sum = forecast.sum_to_come()
+  "{amounts.join(" + ")} = {sum.amount} without {sum.left_out}"
+}
+
 // Two of these don't fit in an Int.
 pub const huge = 6_000_000_000_000_000_000

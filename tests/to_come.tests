@@ -1,15 +1,9 @@
-import triangles { Amount, Forecast, Overflow, OwnFactor, WrongGrain }
-import ./helpers { built, claims_paid, huge, period, quarters_of_tens, rows_of, tens, years }
+import triangles { Overflow, OwnFactor, WrongGrain }
+import ./helpers {
+  built, claims_paid, huge, period, quarters_of_tens, rows_of, summary, tens, years,
+}
 
 type Usd = Decimal(2)
-
-// Each group's amount to come, their sum, and the origins that it leaves out.
-fn summary<T: Amount>(forecast: Forecast<T>) -> Text {
-  amounts = forecast.origins()
-    .map(origin => if forecast.to_come(origin) is some(amount) { "{amount}" } else { "?" })
-  sum = forecast.sum_to_come()
-  "{amounts.join(" + ")} = {sum.amount} without {sum.left_out}"
-}
 
 test "the amounts to come are the same in either form" {
   paid = each(claims_paid(), claims_paid().to_increments())
