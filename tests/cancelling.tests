@@ -1,4 +1,5 @@
 // Floats that cancel leave a little rounding error, which mustn't become a factor's divisor.
+import triangles { Amount, Form, Triangle }
 import ./helpers { built, factors, rows_of, summary, years }
 
 type Usd = Decimal(2)
@@ -40,4 +41,69 @@ test "a divisor of exactly a trillionth counts as zero, whatever the signs" {
 test "whole numbers and decimals have a factor, however small its divisor is" {
   expect years<Int>([[10_000_000_000_000, 1, 2], [1, 1], [1]]).forecast().factor(1) == 2.0
   expect years<Usd>([[10_000_000_000_000, 1, 2], [1, 1], [1]]).forecast().factor(1) == 2.0
+}
+
+type Count = Int where -3 <= it <= 3
+type Groups = Int where 0 <= it <= 6
+type Window = Int where 1 <= it <= 4
+type Fine = Decimal(9)
+
+// The cells are given by origin and then by age.
+fn drawn<T: Amount>(form: Form, groups: Groups, cell: fn(Int, Int) -> T) -> Triangle<T> {
+  diagonals = List.filled_by(groups, calendar => {
+    List.filled_by(calendar + 1, origin => cell(origin, calendar - origin))
+  })
+
+  built<T>("2023", form, diagonals)
+}
+
+// A float can't hold a tenth, so these sums round.
+test "tenths have the same forecast as floats that they have as decimals" (
+  tenths: [[Count; 6]; 6],
+  groups: Groups,
+  form: Form,
+  window: Window?,
+) {
+  floats =
+    drawn<F64>(form, groups, (origin, age) => F64(tenths[origin][age]) / 10.0).forecast(window)
+  decimals = drawn<Fine>(
+    form,
+    groups,
+    (origin, age) => Fine.units(tenths[origin][age] * 100_000_000),
+  ).forecast(window)
+
+  expect floats.final_age() == decimals.final_age()
+  for origin in decimals.origins() {
+    for entry in decimals.row(origin) {
+      float = floats.at_origin_age(origin, entry.age).value_or_estimate()
+      match entry.cell.value_or_estimate() {
+        some(exact) => expect float is some(near) and (near - F64(exact.units) / 1e9).abs() < 1e-8
+        none => expect float is none
+      }
+    }
+  }
+
+  expect floats.sum_to_come().left_out == decimals.sum_to_come().left_out
+}
+
+// Whole numbers this small add exactly as floats, so the rule can be worked out in Ints.
+test "a factor of floats is missing just if its divisor is within a trillionth of its totals" (
+  cells: [[(Count, Bool); 6]; 6],
+  groups: Groups,
+  window: Window?,
+) {
+  trillion = 1_000_000_000_000
+  totals = cells.map(row => row.map(((count, is_large)) => {
+    if is_large { count * trillion } else { count }
+  }))
+
+  floats = drawn<F64>(:running_totals, groups, (origin, age) => F64(totals[origin][age]))
+  forecast = each(floats, floats.to_increments()).forecast(window)
+  for age in 0..forecast.final_age() {
+    counted = totals[..groups - age - 1].last_items(window else groups)
+    divisor = i128(counted.sum(row => row[age]))
+    is_zero =
+      counted.any(row => row[..age + 1].any(total => divisor.abs() * trillion <= total.abs()))
+    expect (forecast.factor(age) is none) == is_zero
+  }
 }
