@@ -59,7 +59,8 @@
   finite or has a negative or repeated age, and then the first that's beyond the final age.
 - An estimate is worked out in floats, so an exact half may fall to either side: 45 times 0.7 is
   just under 31.5, and gives 31. But factors of 1 leave even the largest total exactly as it is.
-- With floats, a factor is also refused as too large if one of its two sums is.
+- With floats, a factor is also refused as too large if one of its two sums is, unless its divisor
+  counts as zero.
 - An estimated increment that doesn't fit refuses the forecast, even if both of its totals fit.
 - An origin that the triangle doesn't have has no amount to come, and isn't named as left out.
 - An own factor doesn't change how many groups count at its age.

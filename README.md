@@ -154,6 +154,12 @@ its cells there and at the next age are fully observed. The *factor* is the sum 
 totals at the next age, divided by their sum at this one, and there's none if that's zero. The
 *final age* is the greatest age of any fully observed cell, or 0.
 
+**Floats that cancel** seldom come to exactly zero. So their divisor counts as zero if it's no more
+than a trillionth (1e-12) of the largest running total that any group counted for it has at that age
+or an earlier one, ignoring signs. But amounts that cancelled inside one cell can't be seen, whether
+you added them up yourself or coarsening or combining did. What's left of them can still give a wild
+factor. Ints and Decimals are exact, so keep money in those.
+
 A cell is `:observed` or `:outside` just as it is in the triangle. A future or partial one is
 `:estimated`, as its group's latest fully observed total times each factor from there. It's
 `:unknown` if there's no such total, a factor is missing or it's past the final age. With Ints and
@@ -245,6 +251,7 @@ though the other isn't.
   final age, and which way an estimate rounds. The tests compare these with a model in exact
   fractions, but let a half fall to either side: in floats, 45 times 0.7 is just under 31.5, and
   gives 31.
+- When a divisor of floats counts as zero. The tests also compare tenths as floats and as Decimals.
 - When a forecast is refused, and with which reason.
 - With floats, the amounts of coarse cells, grand totals, estimated increments and what's to come,
   and when those overflow.

@@ -42,7 +42,8 @@ pub fn steps_of<T: Amount>(
     fail BadChoice.beyond_final_age(beyond.age)
   }
 
-  List.filled_by(final_age, age => step_at(observed, age, window, own.get(age)))
+  var peaks = List.filled(observed.size, 0.0)
+  List.filled_by(final_age, age => step_at(observed, edit peaks, age, window, own.get(age)))
 }
 
 fn by_age(own_factors: [OwnFactor]) -> Map<Int, F64> fails BadChoice {
@@ -98,25 +99,44 @@ fn moved_on(start: Size, own: Map<Int, F64>) -> Int {
   age
 }
 
-fn step_at<T: Amount>(observed: [List<T>], age: Size, window: Int?, own_factor: F64?) -> Step
-    fails Overflow {
-  require (window else 1) >= 1
+// A group's totals at one age and at the next. Its peak is the largest that it has at that age or
+// an earlier one, ignoring signs.
+data Growth<T: Amount> { total: T, next: T, peak: F64 }
 
-  pairs = observed.filter_map(totals => (try totals.get(age), try totals.get(age + 1)))
-  counted = pairs.last_items(window else pairs.size)
+// This is called for each age in turn, and brings the groups' peaks up to that age.
+fn step_at<T: Amount>(
+  observed: [List<T>],
+  edit peaks: [F64],
+  age: Size,
+  window: Int?,
+  own_factor: F64?,
+) -> Step fails Overflow {
+  require peaks.size == observed.size and (window else 1) >= 1
+  claim if succeeds and own_factor is not none { identical(result.factor, own_factor) }
+
+  var groups = List<Growth<T>>()
+  for origin, totals in observed {
+    next = totals.get(age + 1) else continue
+    peaks[origin] = max(peaks[origin], totals[age].float_units().abs())
+    groups.push(Growth { total: totals[age], next, peak: peaks[origin] })
+  }
+
+  counted = groups.last_items(window else groups.size)
   Step { factor: own_factor else ratio_of_sums(counted), groups_counted: counted.size }
 }
 
-// Each pair is a group's total at one age and at the next.
-fn ratio_of_sums<T: Amount>(pairs: [(T, T)]) -> F64? fails Overflow {
-  var before = Tally<T>.new(), after = Tally<T>.new()
-  for (total, next) in pairs {
-    before.add(total)
-    after.add(next)
+fn ratio_of_sums<T: Amount>(groups: [Growth<T>]) -> F64? fails Overflow {
+  var before = Tally<T>.new(), after = Tally<T>.new(), peak = 0.0
+  for group in groups {
+    before.add(group.total)
+    after.add(group.next)
+    peak = max(peak, group.peak)
   }
 
+  // Floats that cancel leave their rounding error behind, in proportion to what they once were.
+  negligible = if T.is_exact { 0.0 } else { peak / 1e12 }
   divisor = before.float_units()
-  if divisor == 0.0 { return none }
+  if divisor.abs() <= negligible { return none }
   ratio = after.float_units() / divisor
 
   // An infinite divisor would pass for a factor of 0.

@@ -1,5 +1,5 @@
 // Floats that cancel leave a little rounding error, which mustn't become a factor's divisor.
-import triangles { Amount, Form, Triangle }
+import triangles { Amount, Form, OwnFactor, Triangle }
 import ./helpers { built, factors, rows_of, summary, years }
 
 type Usd = Decimal(2)
@@ -36,6 +36,11 @@ test "a divisor of exactly a trillionth counts as zero, whatever the signs" {
   expect years<F64>([[largest, sign, 2.0], [1.0, 1.0], [1.0]]).forecast().factor(1) is none
   expect years<F64>([[largest - largest / 1e12, sign, 2.0], [1.0, 1.0], [1.0]]).forecast().factor(1)
     == 2.0 * sign
+}
+
+test "a total counts toward the trillionth even if its own age has an own factor" {
+  paid = years<F64>([[1e13, 1.0, 2.0], [1.0, 1.0], [1.0]])
+  expect paid.forecast(own_factors: [OwnFactor { age: 0, factor: 1.0 }]).factor(1) is none
 }
 
 test "whole numbers and decimals have a factor, however small its divisor is" {
