@@ -22,8 +22,10 @@ fn Model.cell(self, origin: Int, age: Int) -> Cell<Int> {
 
 fn Model.final_age(self) -> Int {
   var final_age = 0
-  for age in 0..@totals.size() {
-    if @totals.column(age).any(entry => entry.cell is :observed(_)) { final_age = age }
+  for origin in @totals.origins() {
+    observed = @totals.row(origin).filter(entry => entry.cell is :observed(_))
+    if observed.all(entry => entry.cell == :observed(0)) { continue }
+    for entry in observed { final_age = max(final_age, entry.age) }
   }
 
   while @own.any(own => own.age == final_age) { final_age += 1 }
@@ -32,6 +34,7 @@ fn Model.final_age(self) -> Int {
 
 // Returns the factor at an age, and how many groups count.
 fn Model.factor(self, age: Int) -> (Fraction?, Int) {
+  if age >= @final_age() { return (none, 0) }
   var sums = Fraction { above: 0, below: 0 }, groups = 0
   for origin in reverse 0..@totals.size() {
     if @window == groups { break }
@@ -102,7 +105,7 @@ F64 is Modeled {
 
 fn expect_same_cells<T: Modeled>(forecast: Forecast<T>, model: Model) {
   for origin in -1..=model.totals.size() {
-    for age in -1..=model.final_age() + 2 {
+    for age in -1..=max(model.final_age() + 2, model.totals.size()) {
       cell = forecast.at_origin_age(after(model.totals.first, origin), age)
       match (model.cell(origin, age), model.total(origin, age)) {
         (:outside, _) => expect cell == :outside
@@ -190,10 +193,24 @@ fn Case.totals<T: Modeled>(self) -> Triangle<T> {
   quarters.combined_with(branch.coarsened(:quarter))
 }
 
-fn compare<T: Modeled>(case: Case) {
-  model = Model { totals: case.totals<Int>(), window: case.window, own: case.own }
-  own = case.own.map(given => OwnFactor { age: given.age, factor: F64(given.halves) / 2.0 })
-  triangle = case.totals<T>()
+fn Case.own_factors(self) -> List<OwnFactor> {
+  @own.map(given => OwnFactor { age: given.age, factor: F64(given.halves) / 2.0 })
+}
+
+// Starts a triangle some periods earlier. That makes a partial first row whole, even with none.
+fn after_zeros<T: Amount>(triangle: Triangle<T>, groups: Size) -> Triangle<T> {
+  zeros = List.filled_by(triangle.size() + groups, calendar => List.filled(calendar + 1, T.zero()))
+  triangle.combined_with(built<T>("{after(triangle.first, -groups)}", triangle.form, zeros))
+}
+
+fn Case.totals_after<T: Modeled>(self, zeros: Size) -> Triangle<T> {
+  if zeros == 0 { @totals<T>() } else { after_zeros(@totals<T>(), zeros) }
+}
+
+fn compare<T: Modeled>(case: Case, zeros: Size) {
+  model = Model { totals: case.totals_after<Int>(zeros), window: case.window, own: case.own }
+  own = case.own_factors()
+  triangle = case.totals_after<T>(zeros)
   bad_ages = own
     .map(given => given.age)
     .filter(age => age > model.final_age() or own.count(given => given.age == age) > 1)
@@ -214,13 +231,13 @@ fn compare<T: Modeled>(case: Case) {
   }
 }
 
-fn compare_each_type(case: Case) {
+fn compare_each_type(case: Case, zeros: Size = 0) {
   // Many sets of own factors are refused, so each triangle is tried with fewer of them too.
   for count in 0..=case.own.size {
     fewer = Case { ..case, own: case.own[..count] }
-    compare<Int>(fewer)
-    compare<Usd>(fewer)
-    compare<F64>(fewer)
+    compare<Int>(fewer, zeros)
+    compare<Usd>(fewer, zeros)
+    compare<F64>(fewer, zeros)
   }
 }
 
@@ -230,4 +247,44 @@ test "a forecast agrees with the model, in both forms" (case: Case) {
 
 test "a forecast of combined quarters agrees with the model" (case: Case) {
   compare_each_type(Case { ..case, is_quarterly: true })
+}
+
+type Zeros = Int where 1 <= it <= 3
+
+test "a forecast that starts with groups of zeros agrees with the model" (
+  case: Case,
+  zeros: Zeros,
+) {
+  compare_each_type(case, zeros)
+}
+
+fn expect_zeros_to_change_nothing<T: Amount>(triangle: Triangle<T>, case: Case, zeros: Zeros) {
+  earlier = after_zeros(triangle, zeros)
+  before = triangle.forecast(case.window, case.own_factors()) catch BadChoice(refusal) {
+    expect earlier.forecast(case.window, case.own_factors()) fails BadChoice(reason)
+      and reason == refusal
+    return
+  }
+
+  forecast = earlier.forecast(case.window, case.own_factors())
+  for origin in triangle.origins() {
+    expect forecast.row(origin) == before.row(origin)
+    expect forecast.to_come(origin) == before.to_come(origin)
+  }
+
+  expect forecast.sum_to_come().amount == before.sum_to_come().amount
+}
+
+test "groups of zeros before the oldest change no other group's forecast" (
+  case: Case,
+  zeros: Zeros,
+) {
+  whole = after_zeros(case.totals<Int>(), 0)
+  floats = after_zeros(case.totals<F64>(), 0)
+  for count in 0..=case.own.size {
+    fewer = Case { ..case, own: case.own[..count] }
+    expect_zeros_to_change_nothing(whole, fewer, zeros)
+    expect_zeros_to_change_nothing(whole.to_increments(), fewer, zeros)
+    expect_zeros_to_change_nothing(floats, fewer, zeros)
+  }
 }
