@@ -1,6 +1,11 @@
 # Notes
 
 ## Open questions
+- **May groups of zeros change a forecast by completing a partial first row?** They do. Months from
+  February have a partial first quarter, which has no estimates and counts toward no factor. With
+  zeros for January, it's whole, so it counts, and the other quarters' estimates can move. Rule 7
+  and the settled rule for a late branch both need that, so rule 15 gives way there. The alternative
+  is to keep the row partial, but then no late start could ever be mended.
 - **What if one of two triangles has a calendar period that the other has yet to add?** Combining
   them is refused, though the ticket says to take the one amount. That would count the other's
   future as zero, against rule 2. With running totals it would also drop the other from the grand
@@ -29,13 +34,15 @@
 9. With whole numbers, both forms give the same forecast: a group's increments add up exactly to its
    running totals.
 10. Forecasting leaves the triangle unchanged, never panics, and takes time in proportion to the
-    forecast's cells.
+    forecast's cells, counting any observed zeros past the final age.
 11. Combining two triangles gives the same triangle in either order.
 12. With whole numbers, a combined triangle's grand total is exactly the sum of the two grand
     totals, where those and their sum fit.
 13. Combining leaves both triangles unchanged, never panics, and takes time in proportion to the
     cells.
 14. A group whose recorded total has moved since the final age is never given an amount to come.
+15. Putting groups of zeros before the oldest changes no other group's estimates or amount to come,
+    unless they complete a partial first row (see the open questions).
 
 ## Other rules
 - A late start leaves the first coarse row partial. If nothing began in January, start the months
@@ -63,7 +70,8 @@
   counts as zero.
 - An estimated increment that doesn't fit refuses the forecast, even if both of its totals fit.
 - An origin that the triangle doesn't have has no amount to come, and isn't named as left out.
-- An own factor doesn't change how many groups count at its age.
+- An own factor doesn't change how many groups count at its age, unless it moves the final age past
+  it. Then the groups of zeros that reach the next age count there, as at any age before the final.
 - An amount to come that's too large refuses only itself and the sum to come, and not the forecast.
 - A partial cell's running total has to fit like any other, or the forecast is refused.
 - Combining refuses different grains first, then different forms, then a triangle that's behind the

@@ -152,7 +152,9 @@ customer-months and not customers.
 A forecast is worked out on running totals, and has its triangle's form. A group counts at an age if
 its cells there and at the next age are fully observed. The *factor* is the sum of those groups'
 totals at the next age, divided by their sum at this one, and there's none if that's zero. The
-*final age* is the greatest age of any fully observed cell, or 0.
+*final age* is the greatest age of any fully observed cell, or 0, passing over each group whose
+fully observed cells are all zero. Such a group still counts before the final age, and its zeros
+past that age still read as observed. From the final age on, there's no factor and no group counts.
 
 **Floats that cancel** seldom come to exactly zero. So their divisor counts as zero if it's no more
 than a trillionth (1e-12) of the largest running total that any group counted for it has at that age
@@ -238,7 +240,8 @@ though the other isn't.
 - Any two coordinates find the same cell, and rows, columns and diagonals list those cells.
 - An estimated total is the latest fully observed one times each factor from there, multiplied as
   floats and rounded once. A group's estimates stop only at a missing factor or the final age.
-- Each own factor is the one that's used at its age, and no observed cell is past the final age.
+- Each own factor is the one that's used at its age. Only a group of zeros has an observed cell past
+  the final age.
 - A group whose recorded total has moved since the final age has no amount to come.
 - With Ints and Decimals, both forms have the same factors, kinds of cell and amounts to come, and a
   group's increments add up exactly to its running totals.
@@ -251,6 +254,7 @@ though the other isn't.
   final age, and which way an estimate rounds. The tests compare these with a model in exact
   fractions, but let a half fall to either side: in floats, 45 times 0.7 is just under 31.5, and
   gives 31.
+- That groups of zeros before the oldest change no other group's estimates or amount to come.
 - When a divisor of floats counts as zero. The tests also compare tenths as floats and as Decimals.
 - When a forecast is refused, and with which reason.
 - With floats, the amounts of coarse cells, grand totals, estimated increments and what's to come,

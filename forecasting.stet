@@ -6,7 +6,8 @@ pub type Forecast<T: Amount> {
   steps: List<Step>,
 
   // Each group's running totals from age 0, whatever the form. The observed ones come first and
-  // then the estimated, and a row ends at the final age or where they become unknown.
+  // then the estimated, which end at the final age or where they become unknown. Only a group of
+  // zeros can have observed ones past the final age.
   totals: List<List<T>>,
 
   // Each group's latest recorded total, partial or not. It may be past the final age.
@@ -47,7 +48,7 @@ pub fn Triangle.forecast(self, window: Int? = none, own_factors: [OwnFactor] = [
 // Whether each group's totals are its observed ones, carried on by this forecast's factors.
 pub spec fn Forecast.extends(self, observed: [List<T>]) -> Bool {
   observed.size == @totals.size and every origin, row in observed {
-    row.size <= @steps.size + 1
+    (row.size <= @steps.size + 1 or projection.are_zeros(row))
       and projection.extended(row, @steps) returns totals
       and identical(@totals[origin], totals)
       and totals.size >= row.size
@@ -128,8 +129,8 @@ pub fn Forecast.factor(self, age: Int) -> F64? {
   (try @steps.get(age)).factor
 }
 
-// Returns how many groups count toward the factor at an age, within the window if there is one. An
-// own factor doesn't change that.
+// Returns how many groups count toward the factor at an age, within the window if there is one.
+// They count even if an own factor replaces theirs, but none does from the final age on.
 pub fn Forecast.groups_counted(self, age: Int) -> Size {
   claim never panics
 

@@ -17,7 +17,7 @@ pub fn steps_of<T: Amount>(
   own_factors: [OwnFactor],
 ) -> List<Step> fails BadChoice | Overflow {
   claim if succeeds {
-    every totals in observed { totals.size <= result.size + 1 }
+    every totals in observed { totals.size <= result.size + 1 or are_zeros(totals) }
   }
 
   claim if succeeds { (window else 1) >= 1 }
@@ -29,9 +29,10 @@ pub fn steps_of<T: Amount>(
     }
   }
 
-  // The final age is that of an observed total, unless an own factor leads to it.
+  // The final age is that of an observed total in a group that isn't all zeros, unless an own
+  // factor leads to it.
   claim if succeeds and result.size > 0 {
-    observed.any(totals => totals.size == result.size + 1)
+    observed.any(totals => totals.size == result.size + 1 and not are_zeros(totals))
       or own_factors.any(given => given.age == result.size - 1)
   }
 
@@ -70,14 +71,21 @@ fn by_age(own_factors: [OwnFactor]) -> Map<Int, F64> fails BadChoice {
   factors
 }
 
+// A group of zeros doesn't count here, since it could give the others no factor to reach its age.
 fn greatest_age<T: Amount>(observed: [List<T>]) -> Size {
-  claim every totals in observed { totals.size <= result + 1 }
-  claim result == 0 or any totals in observed { totals.size == result + 1 }
+  claim every totals in observed { totals.size <= result + 1 or are_zeros(totals) }
+  claim result == 0
+    or any totals in observed { totals.size == result + 1 and not are_zeros(totals) }
 
   var age = 0
-  for totals in observed { age = max(age, totals.size - 1) }
+  for totals in observed {
+    if not are_zeros(totals) { age = max(age, totals.size - 1) }
+  }
+
   age
 }
+
+pub fn are_zeros<T: Amount>(totals: [T]) -> Bool { totals.all(total => total == T.zero()) }
 
 // Returns the first age from `start` on that has no own factor.
 fn moved_on(start: Size, own: Map<Int, F64>) -> Int {
@@ -146,10 +154,12 @@ fn ratio_of_sums<T: Amount>(groups: [Growth<T>]) -> F64? fails Overflow {
 
 // Returns a group's observed totals and then its estimated ones, for as long as there are factors.
 pub fn extended<T: Amount>(observed: [T], steps: [Step]) -> List<T> fails Overflow {
-  require observed.size <= steps.size + 1
   claim never panics
   claim if observed.is_empty() { succeeds and result.is_empty() }
-  claim if succeeds { observed.size <= result.size <= steps.size + 1 }
+  claim if succeeds {
+    observed.size <= result.size <= max(observed.size, steps.size + 1)
+  }
+
   claim if succeeds {
     every age, total in observed { identical(result[age], total) }
   }

@@ -1,6 +1,6 @@
 // A group that has only zeros shows nothing of how long the others go on growing.
 import triangles { BadChoice, OwnFactor, Triangle }
-import ./helpers { built, factors, period, rows_of, summary, years }
+import ./helpers { built, factors, period, quarters_of_tens, rows_of, summary, years }
 
 fn after_a_year_of_zeros() -> Triangle<Int> {
   built<Int>("2022", :running_totals, [[0], [0, 100], [0, 150, 200], [0, 180, 330, 60]])
@@ -59,4 +59,13 @@ test "a group that has fallen to zero still sets the final age" {
   forecast = years<Int>([[10, 0, 0], [20, 5], [8]]).forecast()
   expect factors(forecast) == [(5.0 / 30.0, 2), (none, 1), (none, 0)]
   expect summary(forecast) == "0 + ? + ? = 0 without [2024, 2025]"
+}
+
+test "zeros that complete a partial first row let it count" {
+  expect rows_of(quarters_of_tens("2026-02", 5).forecast()) == "? / 60"
+
+  diagonals =
+    List.filled_by(6, calendar => List.filled_by(calendar + 1, origin => min(origin, 1) * 10))
+  completed = built<Int>("2026-01", :increments, diagonals).coarsened(:quarter).to_running_totals()
+  expect rows_of(completed.forecast()) == "30 90 / 60 ~180"
 }
