@@ -1,4 +1,4 @@
-import triangles { Amount, BadDiagonal, Behind, Overflow, Triangle, WrongForm, WrongGrain }
+import triangles { Amount, BadDiagonal, Behind, Grain, Overflow, Triangle, WrongForm, WrongGrain }
 import ./helpers { built, huge, ones, period, rows_of, years }
 
 fn north() -> Triangle<Int> {
@@ -125,6 +125,40 @@ test "the calendar's last month can be combined" {
 }
 
 fn quarters(first: Str, months: Size) -> Triangle<Int> { ones(first, months).coarsened(:quarter) }
+
+// Two branches up to December, of which one opened in June, as they stood at the end of a month.
+fn branches(month: Str, grain: Grain) -> (Triangle<Int>, Triangle<Int>) {
+  (
+    ones("2026-01", 12).through(period(month)).coarsened(grain),
+    ones("2026-06", 7).through(period(month)).coarsened(grain),
+  )
+}
+
+test "a branch that hadn't opened yet isn't behind, whatever the grain" {
+  (open, unopened) = branches(each("2026-04", "2026-05"), each(Grain.all))
+  expect open.combined_with(unopened) == open and unopened.combined_with(open) == open
+}
+
+test "the period in which a branch will open stays partial" {
+  (month, grain, expected) = each(
+    ("2026-04", Grain.quarter, "6 *3 / *1 ."),
+    ("2026-04", Grain.year, "*10"),
+    ("2026-05", Grain.quarter, "6 *6 / *3 ."),
+  )
+
+  (open, unopened) = branches(month, grain)
+  both = open.combined_with(unopened)
+  rows = both.origins().map(origin => both.row(origin).map(entry => "{entry.cell}").join(" "))
+  expect rows.join(" / ") == expected
+}
+
+test "an empty triangle is behind if the other counts the month that it starts in" {
+  expect_behind(quarters("2026-06", 0), quarters("2026-01", 6), "2026-Q2", "2026-Q2")
+  expect_behind(ones("2026-Q2", 0), quarters("2026-01", 4), "2026-Q2", "2026-Q2")
+
+  april_and_may = quarters("2026-01", 4).combined_with(quarters("2026-01", 5))
+  expect_behind(quarters("2026-05", 0), april_and_may, "2026-Q2", "2026-Q2")
+}
 
 test "a first row is partial only if neither had begun by its start" {
   expect "{quarters("2026-02", 5).combined_with(quarters("2026-03", 4))}" == """
