@@ -2,7 +2,7 @@
 // A law about a Triangle<T> is proved for any type that keeps Amount's claims.
 import time
 import ./amount { is_whole }
-import ./triangles { Amount, Cell, Forecast, Grain, OwnFactor, Period, Quarter, Triangle }
+import ./triangles { Amount, Behind, Cell, Forecast, Grain, OwnFactor, Period, Quarter, Triangle }
 
 part proved_combining, proved_forecasts
 

@@ -34,6 +34,25 @@ pub proof fn combining_adds_the_grand_totals<T: Amount>(a: Triangle<T>, b: Trian
   }
 }
 
+// Whether two branches are up to date with each other can't be undone by a coarser view of them.
+pub proof fn coarsening_puts_neither_behind<T: Amount>(a: Triangle<T>, b: Triangle<T>, grain: Grain) {
+  claim if a.combined_with(b) returns _
+      and a.coarsened(grain) returns coarse_a
+      and b.coarsened(grain) returns coarse_b {
+    not (coarse_a.combined_with(coarse_b) fails Behind(_))
+  }
+}
+
+pub proof fn a_branch_that_has_yet_to_open_changes_nothing<T: Amount>(
+  open: Triangle<T>,
+  empty: Triangle<T>,
+) {
+  require empty.first.grain == open.first.grain and empty.form == open.form
+  require open.size() > 0 and empty.size() == 0 and empty.first_month() >= open.end_month()
+
+  claim identical(open.combined_with(empty), open) and identical(empty.combined_with(open), open)
+}
+
 // A cell has the sum of the two amounts there, or the one amount, or none if neither has one.
 pub proof fn a_combined_cell_is_the_sum<T: Amount>(
   a: Triangle<T>,

@@ -127,8 +127,10 @@ fn trim<T: Counted>(edit triangle: Triangle<T>, edit model: Model, month: Int, i
   model.events.retain(event => event.calendar < end)
 }
 
-// Whether a calendar period that one has added is in the other's future.
+// Whether a calendar period that one has added is in the other's future, unless the other only
+// starts after the last month that this one counts.
 fn Model.is_ahead_of(self, other: Model) -> Bool {
+  if other.end == other.start and other.start > @end - 1 { return false }
   calendars = List.filled_by(@next() - @first(), offset => @first() + offset)
   calendars.any(calendar => other.cell<Int>(other.first(), calendar) is :future)
 }
