@@ -6,19 +6,6 @@
   zeros for January, it's whole, so it counts, and the other quarters' estimates can move. Rule 7
   and the settled rule for a late branch both need that, so rule 15 gives way there. The alternative
   is to keep the row partial, but then no late start could ever be mended.
-- **What if one of two triangles has a calendar period that the other has yet to add?** Combining
-  them is refused, though the ticket says to take the one amount. That would count the other's
-  future as zero, against rule 2. With running totals it would also drop the other from the grand
-  total, against rule 12. So I first add the missing diagonals, or trim the one that's ahead. The
-  alternative is to mark all such cells partial, but then nothing could be added to the result, and
-  a cell that neither has would be a hole in the past.
-- **Does that go for an empty triangle too?** Yes, since all its cells are future, unless it starts
-  after the other's latest period. So to combine many, I start from one of them and not from a new
-  one. The alternative is to ignore an empty one, which would hide a branch that never reported.
-- **Is a late branch's partial first row still partial once it's combined?** Not if the other
-  triangle had begun by the start of that quarter or year. The branch has nothing for the groups
-  before it opened, so nothing is missing, just as if I'd combined the months and then coarsened.
-  The alternative is to keep the mark, and have the two orders disagree.
 
 ## Rules that must always hold
 1. A cell's calendar period is its origin plus its age, and any two of them find the same cell.
@@ -76,6 +63,9 @@
 - A partial cell's running total has to fit like any other, or the forecast is refused.
 - Combining refuses different grains first, then different forms, then a triangle that's behind the
   other, and last a cell that's too large.
+- A late branch's partial first row is whole once it's combined with a triangle that had begun by
+  the start of that quarter or year, just as if I'd combined the months and then coarsened.
+- To combine many triangles, start from one of them. A new, empty one would be behind.
 - Two triangles may stop in different months of their latest quarter or year. A cell there is
   partial if one that has it stops short, and then no diagonal can follow. Trimming keeps that
   diagonal only once the later of those months has ended.

@@ -104,7 +104,9 @@ The result starts with the earlier of the two, since a branch that opened later 
 older groups. **But both have to be up to date.** If one has a calendar period that the other has
 yet to add, the call fails with `Behind`, and doesn't count the other's future as zero. Add the
 missing diagonals, or trim the one that's ahead with `through`. An empty triangle is behind too,
-unless it starts after the other's latest period, or both are empty.
+unless both are empty, or the month that it starts in comes after the last month that the other
+counts, even within one quarter or year. That branch hadn't opened yet, so the result is the other
+triangle, as it was.
 
 It fails with `WrongGrain` or `WrongForm` if those differ, naming both, and with `Overflow` if a
 cell doesn't fit its type. With coarse triangles, a cell is partial if a triangle that has it stops
@@ -204,8 +206,10 @@ proved_combining.stet and proved_forecasts.stet.
   one of its parts isn't fully observed.
 - Combining gives the same triangle in either order. Each cell is the sum of the two amounts, as
   their type adds, or the one amount. It's future exactly when it's future in one of the two, and
-  partial exactly as [Combining](#combining) says.
+  partial exactly as [Combining](#combining) says. The one exception is a branch that hadn't opened
+  yet, which leaves the other triangle as it was, partial cells included.
 - Trimming a combined triangle keeps no cell that either of the two would lose at that date.
+- If two triangles combine, neither is behind once both are coarsened.
 - Combining is refused exactly for different grains, different forms, a triangle that's behind or a
   cell that doesn't fit. It gives the first of those that applies, and names the right grains, forms
   or periods.

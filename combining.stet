@@ -3,7 +3,9 @@ part of triangles
 
 // Returns the sum of two triangles of one grain and form. They may start in different periods, as
 // the later one has nothing for the older groups. But neither may have a calendar period that the
-// other has yet to add, since that would count the other's future as zero.
+// other has yet to add, since that would count the other's future as zero. The exception is an
+// empty one that starts after the last month that the other counts, and then the result is the
+// other.
 pub fn Triangle.combined_with(self, other: Triangle<T>) -> Triangle<T>
     fails WrongGrain | WrongForm | Behind | Overflow {
   spec is_same_grain = other.first.grain == @first.grain
@@ -46,6 +48,7 @@ pub fn Triangle.combined_with(self, other: Triangle<T>) -> Triangle<T>
 }
 
 fn Triangle.check_not_behind(self, other: Triangle<T>) fails Behind {
+  if @size() == 0 and @first_month() >= other.end_month() { return }
   if other.latest() is some(latest) and latest.number >= @first.number + @size() {
     fail Behind { missing: @period_at(@size()), latest }
   }
@@ -79,9 +82,17 @@ fn Triangle.plus_later(self, later: Triangle<T>) -> Triangle<T> fails Overflow {
   }
 }
 
-// Whether the other triangle has a calendar period that's in this one's future.
+// Whether the other triangle has a calendar period that's in this one's future, though this one
+// had opened in time.
 pub spec fn Triangle.is_behind(self, other: Triangle<T>) -> Bool {
-  other.size() > 0 and other.first.number + other.size() > @first.number + @size()
+  other.size() > 0
+    and other.first.number + other.size() > @first.number + @size()
+    and not @opens_after(other)
+}
+
+// Whether this is empty, and starts after the last month that the other counts.
+pub spec fn Triangle.opens_after(self, other: Triangle<T>) -> Bool {
+  @size() == 0 and @first_month() > other.end_month() - 1
 }
 
 // Whether a refusal is true, and names this one's next period and the other's latest.

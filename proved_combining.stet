@@ -35,7 +35,11 @@ pub proof fn combining_adds_the_grand_totals<T: Amount>(a: Triangle<T>, b: Trian
 }
 
 // Whether two branches are up to date with each other can't be undone by a coarser view of them.
-pub proof fn coarsening_puts_neither_behind<T: Amount>(a: Triangle<T>, b: Triangle<T>, grain: Grain) {
+pub proof fn coarsening_puts_neither_behind<T: Amount>(
+  a: Triangle<T>,
+  b: Triangle<T>,
+  grain: Grain,
+) {
   claim if a.combined_with(b) returns _
       and a.coarsened(grain) returns coarse_a
       and b.coarsened(grain) returns coarse_b {
@@ -76,7 +80,18 @@ pub proof fn a_combined_cell_is_the_sum<T: Amount>(
   }
 }
 
-// No amount leaves out a triangle for which that cell hasn't happened yet.
+// Whether a cell is partial in the open triangle, and counts only months before the other opens.
+spec fn ends_before_opening<T: Amount>(
+  open: Triangle<T>,
+  other: Triangle<T>,
+  origin: Period,
+  age: Int,
+) -> Bool {
+  other.opens_after(open) and open.at_origin_age(origin, age) returns cell and cell is :partial(_)
+}
+
+// No amount leaves out a triangle for which that cell hasn't happened yet, unless it's a partial
+// amount from before that triangle opens.
 pub proof fn combining_never_counts_the_future_as_zero<T: Amount>(
   a: Triangle<T>,
   b: Triangle<T>,
@@ -87,7 +102,8 @@ pub proof fn combining_never_counts_the_future_as_zero<T: Amount>(
 
   claim if a.combined_with(b) returns both {
     (both.at_origin_age(origin, age) is :future)
-      == (a.at_origin_age(origin, age) is :future or b.at_origin_age(origin, age) is :future)
+      == ((a.at_origin_age(origin, age) is :future and not ends_before_opening(b, a, origin, age))
+        or (b.at_origin_age(origin, age) is :future and not ends_before_opening(a, b, origin, age)))
   }
 }
 
@@ -121,8 +137,10 @@ pub proof fn trimming_a_combination_leaks_nothing<T: Amount>(
   require origin.grain == a.first.grain
 
   claim if a.combined_with(b) returns both {
-    if a.as_of(date).at_origin_age(origin, age) is :future
-        or b.as_of(date).at_origin_age(origin, age) is :future {
+    if (a.as_of(date).at_origin_age(origin, age) is :future
+          and not ends_before_opening(b, a, origin, age))
+        or (b.as_of(date).at_origin_age(origin, age) is :future
+          and not ends_before_opening(a, b, origin, age)) {
       both.as_of(date).at_origin_age(origin, age) is :future
     }
   }
