@@ -30,6 +30,8 @@
 14. A group whose recorded total has moved since the final age is never given an amount to come.
 15. Putting groups of zeros before the oldest changes no other group's estimates or amount to come,
     unless they complete a partial first row (see the open questions).
+16. A program that promises never to panic can make every call, and print whatever other programs
+    can.
 
 ## Other rules
 - A late start leaves the first coarse row partial. If nothing began in January, start the months

@@ -214,7 +214,8 @@ proved_combining.stet and proved_forecasts.stet.
   cell that doesn't fit. It gives the first of those that applies, and names the right grains, forms
   or periods.
 - A month, quarter or year begins and ends on the calendar's days for it.
-- No call on a triangle or a forecast panics, unless memory runs out. Printing isn't covered.
+- No call on a triangle or a forecast panics, and nor does printing one, unless memory runs out or
+  the amounts' own printing does.
 
 **For Ints and Decimals**, whose sums are exact. A unit is 1 in an Int, and 0.01 in a `Decimal(2)`.
 - Converting to running totals and back, or the other way round, gives the same triangle. A
@@ -265,7 +266,8 @@ though the other isn't.
   and when those overflow.
 - That forecasting and combining take time in proportion to the cells. The scripts in test/ make a
   forecast of 9 million cells and a combined triangle of 18 million.
-- That a program that says `must not panic` can make the calls, which test/importer.sh tries.
+- That a program that says `must not panic` can make the calls and print their results, which
+  test/importer.sh and test/printed_forecast.sh try.
 - Parsing and printing periods, printed tables, and the wording of failures.
 - Which reason a refused diagonal gets if several are true.
 

@@ -133,6 +133,9 @@ fn Forecast.entry(self, origin: Int, age: Int) -> ForecastEntry<T> {
 }
 
 fn Forecast.cell(self, origin: Int, age: Int) -> ForecastCell<T> {
+  // An importer's `must not panic` needs this to print a forecast. The claim on `text` won't do.
+  claim never panics
+
   match @triangle.cell(origin, age) {
     :observed(value) => :observed(value)
     :partial(_) | :future => if @estimate(origin, age) is some(value) {

@@ -27,12 +27,16 @@ pub ForecastCell<T> is Shown {
 
 pub Triangle<T> is Shown {
   fn text(self) -> Text {
+    claim never panics
+
     table_of(@origins(), @size(), (origin, age) => "{@cell(origin, age)}")
   }
 }
 
 pub Forecast<T> is Shown {
   fn text(self) -> Text {
+    claim never panics
+
     table_of(@origins(), @final_age() + 1, (origin, age) => "{@cell(origin, age)}")
   }
 }
