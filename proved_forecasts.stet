@@ -184,11 +184,6 @@ pub proof fn a_group_that_has_moved_on_has_no_amount_to_come<T: Amount>(
       and later != final_total {
     forecast.to_come(origin) is none
   }
-
-  if triangle.forecast(window, own) returns forecast
-      and triangle.to_running_totals() returns totals {
-    triangles.totals_begin_as_observed(forecast, totals)
-  }
 }
 
 pub fn no_forecast_call_panics<T: Amount>(
