@@ -214,8 +214,8 @@ proved_combining.stet and proved_forecasts.stet.
   cell that doesn't fit. It gives the first of those that applies, and names the right grains, forms
   or periods.
 - A month, quarter or year begins and ends on the calendar's days for it.
-- No call on a triangle or a forecast panics, and nor does printing one, unless memory runs out or
-  the amounts' own printing does.
+- No call on a triangle or a forecast panics, and nor does printing one, unless memory runs out. That
+  takes it as given that printing a single amount doesn't panic.
 
 **For Ints and Decimals**, whose sums are exact. A unit is 1 in an Int, and 0.01 in a `Decimal(2)`.
 - Converting to running totals and back, or the other way round, gives the same triangle. A

@@ -82,8 +82,8 @@ fn Triangle.plus_later(self, later: Triangle<T>) -> Triangle<T> fails Overflow {
   }
 }
 
-// Whether the other triangle has a calendar period that's in this one's future, though this one
-// had opened in time.
+// Whether the other triangle has a calendar period that's in this one's future. A branch that has
+// yet to open isn't behind.
 pub spec fn Triangle.is_behind(self, other: Triangle<T>) -> Bool {
   other.size() > 0
     and other.first.number + other.size() > @first.number + @size()
@@ -92,7 +92,7 @@ pub spec fn Triangle.is_behind(self, other: Triangle<T>) -> Bool {
 
 // Whether this is empty, and starts after the last month that the other counts.
 pub spec fn Triangle.opens_after(self, other: Triangle<T>) -> Bool {
-  @size() == 0 and @first_month() > other.end_month() - 1
+  @size() == 0 and @first_month() >= other.end_month()
 }
 
 // Whether a refusal is true, and names this one's next period and the other's latest.
