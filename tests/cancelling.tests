@@ -43,6 +43,19 @@ test "a total counts toward the trillionth even if its own age has an own factor
   expect paid.forecast(own_factors: [OwnFactor { age: 0, factor: 1.0 }]).factor(1) is none
 }
 
+test "a large total matters just where its group is in the window, though it wasn't at the time" {
+  paid = years<F64>([[1e13, 1.0, 2.0, 2.0], [1.0, 1.0, 2.0], [1.0, 1.0], [1.0]])
+  expect [1, 2].map(age => paid.forecast().factor(age)) == [none, none]
+  expect [1, 2].map(age => paid.forecast(window: 1).factor(age)) == [2.0, none]
+}
+
+test "floats that are too large to add aren't refused if their divisor is zero" {
+  forecast = years<F64>([[1.0, 1e308, 1e308], [-1.0, 1e308], [5.0]]).forecast()
+  expect factors(forecast) == [(none, 2), (1.0, 1), (none, 0)]
+  expect rows_of(forecast).ends_with("/ 5 ? ?")
+  expect summary(forecast) == "0 + 0 + ? = 0 without [2025]"
+}
+
 test "whole numbers and decimals have a factor, however small its divisor is" {
   expect years<Int>([[10_000_000_000_000, 1, 2], [1, 1], [1]]).forecast().factor(1) == 2.0
   expect years<Usd>([[10_000_000_000_000, 1, 2], [1, 1], [1]]).forecast().factor(1) == 2.0

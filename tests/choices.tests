@@ -69,6 +69,12 @@ test "a bad own factor is refused by its age" {
   expect_refusal([own(1, each(F64.nan(), F64.infinity(), -F64.infinity()))], :not_finite(1))
 }
 
+test "of several bad choices, the window is refused, or else the first that's bad in itself" {
+  expect claims_paid().forecast(window: 0, own_factors: [own(-1, 2.0)]) fails BadChoice(reason)
+    and reason == :window_too_small(0)
+  expect_refusal([own(9, 2.0), own(0, 2.0), own(0, 3.0), own(1, F64.nan())], :repeated_age(0))
+}
+
 test "a refused choice says what's wrong" {
   expect "{BadChoice.window_too_small(0)}" == "a window needs at least 1 group, but got 0"
   expect "{BadChoice.not_finite(1)}" == "the factor for age 1 isn't a finite number"

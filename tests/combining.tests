@@ -212,3 +212,23 @@ test "a diagonal that counts December for one of them isn't known before then" {
   expect year.through(period("2026-11")).size() == 0
   expect year.through(period("2026-12")) == year
 }
+
+test "three branches that stop in different months combine alike in any order" {
+  offices = [quarters("2026-01", 6), quarters("2026-04", 1), quarters("2026-02", 4)]
+  (a, b, c) = each((0, 1, 2), (0, 2, 1), (1, 0, 2), (1, 2, 0), (2, 0, 1), (2, 1, 0))
+  var company = offices[a].combined_with(offices[b]).combined_with(offices[c])
+  expect "{company}" == """
+    origin     0    1
+    2026-Q1    9  *13
+    2026-Q2  *10    .
+    """
+
+  expect company.grand_total() == 32
+  expect company.add_diagonal(period("2026-Q3"), [1, 1, 1]) fails BadDiagonal(:after_partial(_))
+  expect company.through(period("2026-06")) == company
+
+  var trimmed = company.through(period("2026-05"))
+  expect trimmed == built<Int>("2026-Q1", :increments, [[9]])
+  trimmed.add_diagonal(period("2026-Q2"), [1, 1])
+  expect trimmed == built<Int>("2026-Q1", :increments, [[9], [1, 1]])
+}

@@ -1,6 +1,6 @@
-import triangles { Overflow, OwnFactor, WrongGrain }
+import triangles { Grain, Overflow, OwnFactor, WrongGrain }
 import ./helpers {
-  built, claims_paid, huge, period, quarters_of_tens, rows_of, summary, tens, years,
+  built, claims_paid, factors, huge, period, quarters_of_tens, rows_of, summary, tens, years,
 }
 
 type Usd = Decimal(2)
@@ -47,6 +47,18 @@ test "a partial cell past the final age leaves 0 to come only if the total is wh
   expect summary(each(steps, steps.to_running_totals()).forecast()) == expected
 }
 
+test "quarters that are rebuilt from their amounts lose their partial marks" {
+  quarters = quarters_of_tens("2026-01", 4)
+  expect quarters.diagonal(period("2026-Q2")).map(entry => entry.cell)
+    == [:partial(90), :partial(10)]
+  expect rows_of(quarters.forecast()) == "60 / ?"
+  expect summary(quarters.forecast()) == "? + ? = 0 without [2026-Q1, 2026-Q2]"
+
+  rebuilt = built<Int>("2026-Q1", :running_totals, [[60], [90, 10]])
+  expect rows_of(rebuilt.forecast()) == "60 90 / 10 ~15"
+  expect summary(rebuilt.forecast()) == "0 + 5 = 5 without []"
+}
+
 test "a group that lacks a factor is left out, until the gap is filled" {
   paid = years<Int>([[0, 40, 50], [0, 20], [8]])
   expect summary(paid.forecast()) == "0 + 5 + ? = 5 without [2025]"
@@ -63,6 +75,36 @@ test "an amount to come may be negative" {
   expect summary(years<Int>([[8, 4, 2], [8, 4], [5]]).forecast()) == "0 + -2 + -4 = -6 without []"
   expect summary(years<Usd>([[8, 4], [0.05]]).forecast()) == "0.00 + -0.02 = -0.02 without []"
   expect summary(years<F64>([[8.0, 4.0], [5.0]]).forecast()) == "0 + -2.5 = -2.5 without []"
+}
+
+test "head counts that fall have the same loss to come in either form" {
+  heads = years<Int>([[100, 80, 60], [200, 160], [50]])
+  expect rows_of(heads.forecast()) == "100 80 60 / 200 160 ~120 / 50 ~40 ~30"
+  expect rows_of(heads.to_increments().forecast()) == "100 -20 -20 / 200 -40 ~-40 / 50 ~-10 ~-10"
+
+  forecast = each(heads, heads.to_increments()).forecast()
+  expect factors(forecast) == [(0.8, 2), (0.75, 1), (none, 0)]
+  expect summary(forecast) == "0 + -40 + -20 = -60 without []"
+}
+
+test "every grain has the same sum to come, but for a newest group that's only partial" {
+  (size, grain, expected) = each(
+    (36, Grain.month, "2394 without []"),
+    (36, Grain.quarter, "2394 without []"),
+    (36, Grain.year, "2394 without []"),
+    (37, Grain.month, "2394 without []"),
+    (37, Grain.quarter, "1594 without [2026-Q1]"),
+    (37, Grain.year, "1594 without [2026]"),
+  )
+
+  by_age = [200, 250, 180, 120, 80, 60, 40, 30, 20, 10, 6, 4]
+  diagonals = List.filled_by(size, calendar => {
+    List.filled_by(calendar + 1, origin => by_age.get(calendar - origin) else 0)
+  })
+
+  months = built<Int>("2023-01", :increments, diagonals)
+  sum = months.coarsened(grain).forecast().sum_to_come()
+  expect "{sum.amount} without {sum.left_out}" == expected
 }
 
 test "only the triangle's origins have an amount to come" {

@@ -55,6 +55,19 @@ test "with nothing but zeros, the final age is 0 and no group is left out" {
   expect factors(floats) == [(none, 0)] and summary(floats) == "0 + 0 = 0 without []"
 }
 
+test "a group of zeros that isn't the oldest counts too, and takes up room in a window" {
+  paid = years<Int>([[100, 150, 180], [0, 0], [60]])
+  forecast = paid.forecast()
+  expect factors(forecast) == [(1.5, 2), (1.2, 1), (none, 0)]
+  expect rows_of(forecast) == "100 150 180 / 0 0 ~0 / 60 ~90 ~108"
+  expect summary(forecast) == "0 + 0 + 48 = 48 without []"
+
+  newest = paid.forecast(window: 1)
+  expect factors(newest) == [(none, 1), (1.2, 1), (none, 0)]
+  expect rows_of(newest) == "100 150 180 / 0 0 ~0 / 60 ? ?"
+  expect summary(newest) == "0 + 0 + ? = 0 without [2025]"
+}
+
 test "a group that has fallen to zero still sets the final age" {
   forecast = years<Int>([[10, 0, 0], [20, 5], [8]]).forecast()
   expect factors(forecast) == [(5.0 / 30.0, 2), (none, 1), (none, 0)]
