@@ -17,7 +17,10 @@ pub fn Triangle.coarsened(self, grain: Grain) -> Triangle<T> fails TooFine | Ove
     result.first_month() == @first_month() and result.end_month() == @end_month()
   }
 
-  claim if succeeds and result.missing_at_end == 0 { result.unfinished == @unfinished_by(grain) }
+  claim if succeeds and result.ending is not :early(_) {
+    result.unfinished_groups() == @unfinished_by(grain)
+  }
+
   claim if T.is_exact and succeeds { result.is_summed_from(self) }
   claim if T.is_exact and succeeds { result.total_units() == @total_units() }
 
@@ -65,8 +68,7 @@ pub fn Triangle.coarsened(self, grain: Grain) -> Triangle<T> fails TooFine | Ove
     form: @form,
     diagonals,
     missing_at_start: @first_month() - first.first_month(),
-    missing_at_end,
-    unfinished: if missing_at_end > 0 { size } else { @unfinished_by(grain) },
+    ending: Ending.new(missing_at_end, @unfinished_by(grain)),
   }
 
   prove if T.is_exact { coarse.total_units() == @total_units() } by { totals_agree(self, coarse) }
@@ -82,8 +84,8 @@ fn Triangle.span_of(self, coarse: Period) -> Span {
 
 // Returns how many coarser periods hold the origins of the unfinished groups.
 fn Triangle.unfinished_by(self, grain: Grain) -> Size {
-  if @unfinished == 0 { return 0 }
-  oldest = @period_at(@size() - @unfinished)
+  if @ending is :finished { return 0 }
+  oldest = @period_at(@size() - @unfinished_groups())
   @end_month().ceil_div(grain.months) - oldest.first_month() / grain.months
 }
 

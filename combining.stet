@@ -74,12 +74,9 @@ fn Triangle.plus_later(self, later: Triangle<T>) -> Triangle<T> fails Overflow {
   })
 
   // The sum counts every month that either does, so trimming keeps it only once they've all ended.
-  Triangle {
-    ..self,
-    diagonals,
-    missing_at_end: min(@missing_at_end, later.missing_at_end),
-    unfinished: max(@unfinished, later.unfinished),
-  }
+  missing_months = min(@missing_at_end(), later.missing_at_end())
+  unfinished_groups = max(@unfinished_groups(), later.unfinished_groups())
+  Triangle { ..self, diagonals, ending: Ending.new(missing_months, unfinished_groups) }
 }
 
 // Whether the other triangle has a calendar period that's in this one's future. A branch that has
@@ -116,13 +113,13 @@ pub spec fn Triangle.is_sum_of(self, earlier: Triangle<T>, later: Triangle<T>) -
     and @form == earlier.form
     and @size() == earlier.size()
     and @missing_at_start == earlier.missing_at_start
-    and @missing_at_end
+    and @missing_at_end()
       == (if later.size() == 0 {
-        earlier.missing_at_end
+        earlier.missing_at_end()
       } else {
-        min(earlier.missing_at_end, later.missing_at_end)
+        min(earlier.missing_at_end(), later.missing_at_end())
       })
-    and @unfinished == max(earlier.unfinished, later.unfinished)
+    and @unfinished_groups() == max(earlier.unfinished_groups(), later.unfinished_groups())
     and every calendar in 0..@size() {
       every origin in 0..=calendar {
         earlier.added_to(later, origin, calendar) is some(sum)
@@ -146,10 +143,4 @@ pub spec fn Triangle.added_to(self, later: Triangle<T>, origin: Int, calendar: I
   value = @diagonals[calendar][origin]
   if origin < shift or calendar - shift >= later.size() { return value }
   value.plus(later.diagonals[calendar - shift][origin - shift])
-}
-
-// Whether it has a cell there whose groups weren't all followed to the end of its calendar period.
-internal spec fn Triangle.stops_short(self, origin: Period, age: Int) -> Bool {
-  offset = origin.number - @first.number
-  age >= 0 and offset + age == @size() - 1 and offset >= @size() - @unfinished
 }

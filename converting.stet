@@ -107,8 +107,7 @@ pub spec fn Triangle.has_shape_of(self, other: Triangle<T>) -> Bool {
   @first == other.first
     and @size() == other.size()
     and @missing_at_start == other.missing_at_start
-    and @missing_at_end == other.missing_at_end
-    and @unfinished == other.unfinished
+    and @ending == other.ending
 }
 
 // The exact amount at two offsets. Sums count nothing for a cell that has no value.

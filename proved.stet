@@ -151,10 +151,11 @@ pub proof fn a_fully_covered_cell_is_observed<T: Amount>(
 ) {
   require origin.grain == triangle.first.grain and calendar.grain == triangle.first.grain
 
+  spec age = calendar.number - origin.number
   spec is_covered = origin.number <= calendar.number
     and triangle.first_month() <= origin.first_month()
     and calendar.end_month() <= triangle.end_month()
-    and not triangle.is_in_uneven_end(origin, calendar)
+    and not (triangle.has_uneven_ending() and triangle.has_unfinished_cell(origin, age))
 
   claim (triangle.at_origin_calendar(origin, calendar).value() is not none) == is_covered
 }
@@ -166,12 +167,12 @@ pub proof fn only_combining_makes_an_uneven_end<T: Amount>(
   date: time.Date,
   grain: Grain,
 ) {
-  require not triangle.ends_unevenly()
+  require not triangle.has_uneven_ending()
 
-  claim not triangle.as_of(date).ends_unevenly()
-  claim if triangle.coarsened(grain) returns coarse { not coarse.ends_unevenly() }
-  claim if triangle.to_running_totals() returns totals { not totals.ends_unevenly() }
-  claim if triangle.to_increments() returns steps { not steps.ends_unevenly() }
+  claim not triangle.as_of(date).has_uneven_ending()
+  claim if triangle.coarsened(grain) returns coarse { not coarse.has_uneven_ending() }
+  claim if triangle.to_running_totals() returns totals { not totals.has_uneven_ending() }
+  claim if triangle.to_increments() returns steps { not steps.has_uneven_ending() }
 }
 
 // The new period reads as it was given, and every other cell reads as it did.
@@ -489,7 +490,7 @@ pub proof fn a_partial_cell_lacks_a_part<T: Amount>(
     lacks_oldest = (is_part(oldest, last, origin, calendar)
       and fine.at_origin_calendar(oldest, last) is not :observed(_))
     lacks_oldest
-      or (fine.ends_unevenly()
+      or (fine.has_uneven_ending()
         and is_part(newest, last, origin, calendar)
         and fine.at_origin_calendar(newest, last) is not :observed(_))
   }

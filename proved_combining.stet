@@ -121,8 +121,8 @@ pub proof fn a_combined_cell_is_partial_if_it_lacks_a_part<T: Amount>(
       and both.at_origin_age(origin, age).value_so_far() is not none {
     (both.at_origin_age(origin, age) is :partial(_))
       == (origin.first_month() < min(a.first_month(), b.first_month())
-        or a.stops_short(origin, age)
-        or b.stops_short(origin, age))
+        or a.has_unfinished_cell(origin, age)
+        or b.has_unfinished_cell(origin, age))
   }
 }
 

@@ -11,8 +11,8 @@ import ./period
 import ./projection { Step }
 import ./tally { Tally }
 
-part coarsening, combining, converting, forecast_cells, forecasting, printing, summing, to_come
-part trimming
+part coarsening, combining, converting, ending, forecast_cells, forecasting, printing, summing
+part to_come, trimming
 part proofs/combining, proofs/forecast, proofs/forms, proofs/grand_total, proofs/magnitude
 
 pub trait Amount = amount.Amount
@@ -83,21 +83,19 @@ pub type Triangle<T: Amount> {
   pub readonly form: Form,
   diagonals: List<List<T>>,
 
-  // After coarsening, the first period may begin before the observations do, and the latest may
-  // end after them. These count the months in between.
+  // After coarsening, the first period may begin before the observations do. This counts the months
+  // in between.
   missing_at_start: Int,
-  missing_at_end: Int,
-
-  // How many of the newest groups have a partial cell on the latest diagonal. It's all of them if
-  // months are missing at the end. Otherwise it's none, unless a triangle that had finished that
-  // period was combined with one that hadn't.
-  unfinished: Size,
+  ending: Ending,
 }
-  claim 0 <= @missing_at_start < @first.grain.months and 0 <= @missing_at_end < @first.grain.months
-  claim if @diagonals.size == 0 { @missing_at_end == 0 }
-  claim if @diagonals.size == 1 { @missing_at_start + @missing_at_end < @first.grain.months }
-  claim @unfinished <= @diagonals.size
-  claim if @missing_at_end > 0 { @unfinished == @diagonals.size }
+  claim 0 <= @missing_at_start < @first.grain.months
+  claim if @ending is :early(months) {
+    @diagonals.size > 0
+      and 0 < months < @first.grain.months
+      and if @diagonals.size == 1 { @missing_at_start + months < @first.grain.months }
+  }
+
+  claim if @ending is :uneven(groups) { 0 < groups <= @diagonals.size }
   claim every calendar, diagonal in @diagonals { diagonal.size == calendar + 1 }
   claim (@first.number + @diagonals.size) * @first.grain.months <= period.calendar_months
 
@@ -106,9 +104,9 @@ Triangle is Equal
 // Makes an empty triangle, whose periods are all as long as `first`.
 pub fn Triangle.new(first: Period, form: Form) -> Triangle<T> {
   claim result.first == first and result.form == form and result.size() == 0
-  claim result.first_month() == first.first_month() and not result.ends_unevenly()
+  claim result.first_month() == first.first_month() and result.ending is :finished
 
-  Triangle { first, form, diagonals: [], missing_at_start: 0, missing_at_end: 0, unfinished: 0 }
+  Triangle { first, form, diagonals: [], missing_at_start: 0, ending: :finished }
 }
 
 // The number of diagonals, which is also the number of origins and of ages.
@@ -138,7 +136,7 @@ pub fn Triangle.add_diagonal(edit self, calendar: Period, values: [T])
   claim succeeds
     == (calendar.grain == @first.grain
       and calendar.number == @first.number + (old self).size()
-      and old @unfinished == 0
+      and old @ending == :finished
       and values.size == (old self).size() + 1
       and values.all(value => value.is_valid()))
 
@@ -158,7 +156,7 @@ pub fn Triangle.add_diagonal(edit self, calendar: Period, values: [T])
   if offset < @size() { fail BadDiagonal.already_added(calendar) }
 
   // The rest of that period would be left as a hole in the past.
-  if @unfinished > 0 { fail BadDiagonal.after_partial(@period_at(@size() - 1)) }
+  if @ending is not :finished { fail BadDiagonal.after_partial(@period_at(@size() - 1)) }
   if offset > @size() { fail BadDiagonal.skips(@period_at(@size())) }
   if values.size != offset + 1 { fail BadDiagonal.wrong_count(offset + 1, values.size) }
   if values.find_where(value => not value.is_valid()) is some(origin) {
@@ -179,7 +177,8 @@ pub spec fn Triangle.is_true_reason(
   match reason {
     :before_start(first) => first == @first and calendar.number < first.number
     :already_added(added) => added == calendar and @first.number <= added.number < next
-    :after_partial(latest) => @latest() == latest and @unfinished > 0 and calendar.number >= next
+    :after_partial(latest) =>
+      @latest() == latest and @ending is not :finished and calendar.number >= next
     :skips(missing) => @first.plus(@size()) == missing and calendar.number > next
     :wrong_count(expected, given) =>
       expected == @size() + 1 and given == values.size and given != expected
@@ -292,8 +291,6 @@ fn Triangle.cell(self, origin: Int, age: Int) -> Cell<T> {
   if starts_late or ends_early { :partial(value) } else { :observed(value) }
 }
 
-fn Triangle.is_unfinished(self, origin: Int) -> Bool { origin >= @size() - @unfinished }
-
 fn Triangle.offset_of(self, given: Period) -> Int fails WrongGrain {
   claim if fails WrongGrain(wrong) {
     wrong.expected == @first.grain and wrong.given == given.grain
@@ -315,14 +312,5 @@ internal fn Triangle.first_month(self) -> Int { @first.first_month() + @missing_
 
 internal fn Triangle.end_month(self) -> Int {
   if @size() == 0 { return @first_month() }
-  (@first.number + @size()) * @first.grain.months - @missing_at_end
-}
-
-// Whether some groups haven't finished the latest period, though it counts all of its months.
-internal spec fn Triangle.ends_unevenly(self) -> Bool { @unfinished > 0 and @missing_at_end == 0 }
-
-// Whether a cell is one of those that an uneven end leaves partial.
-internal spec fn Triangle.is_in_uneven_end(self, origin: Period, calendar: Period) -> Bool {
-  next = @first.number + @size()
-  @ends_unevenly() and calendar.number == next - 1 and origin.number >= next - @unfinished
+  (@first.number + @size()) * @first.grain.months - @missing_at_end()
 }

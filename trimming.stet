@@ -14,7 +14,7 @@ pub fn Triangle.as_of(self, date: time.Date) -> Triangle<T> {
   claim result.first_month() == @first_month()
 
   // If a diagonal goes, then those that stay are whole, and the next can be added.
-  claim if result.size() == @size() { identical(result, self) } else { result.unfinished == 0 }
+  claim if result.size() == @size() { identical(result, self) } else { result.ending is :finished }
 
   // Nothing that's kept counts a month after the date's.
   claim if result.size() > 0 { result.end_month() <= date.year * 12 + date.month }
@@ -30,8 +30,7 @@ pub fn Triangle.as_of(self, date: time.Date) -> Triangle<T> {
     form: @form,
     diagonals: @diagonals[..size],
     missing_at_start: @missing_at_start,
-    missing_at_end: 0,
-    unfinished: 0,
+    ending: :finished,
   }
 }
 

@@ -26,16 +26,24 @@ internal proof fn observed_totals_agree<T: Amount>(one: Triangle<T>, other: Tria
   }
 
   if one.to_running_totals() returns a and other.to_running_totals() returns b {
-    prove every origin in 0..one.size() {
-      identical(a.observed_rows()[origin], b.observed_rows()[origin])
-    } by {
-      prove every age in 0..one.observed_ages(origin) {
-        identical(a.observed_rows()[origin][age], b.observed_rows()[origin][age])
-      } by {
-        observed_total_agrees(one, other, origin, origin + age)
+    prove every calendar in 0..one.size() {
+      every origin in 0..=calendar {
+        if calendar - origin < one.observed_ages(origin) {
+          identical(a.diagonals[calendar][origin], b.diagonals[calendar][origin])
+        }
       }
+    } by {
+      observed_total_agrees(one, other, origin, calendar)
     }
+
+    observed_rows_agree(a, b)
   }
+}
+
+proof fn observed_rows_agree<T: Amount>(one: Triangle<T>, other: Triangle<T>) {
+  require one.differs_only_where_partial(other)
+
+  claim identical(one.observed_rows(), other.observed_rows())
 }
 
 internal proof fn extensions_agree<T: Amount>(a: Forecast<T>, b: Forecast<T>, totals: Triangle<T>) {

@@ -102,7 +102,7 @@ internal spec fn Triangle.is_coarsening_of(self, fine: Triangle<T>) -> Bool {
     and @first.grain.months >= fine.first.grain.months
     and @first_month() == fine.first_month()
     and @end_month() == fine.end_month()
-    and @unfinished == if @missing_at_end > 0 { @size() } else { fine.unfinished_by(@first.grain) }
+    and (@ending is :early(_) or @unfinished_groups() == fine.unfinished_by(@first.grain))
     and @is_summed_from(fine)
 }
 
