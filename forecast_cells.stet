@@ -50,7 +50,7 @@ pub fn Forecast.at_origin_age(self, origin: Period, age: Int) -> ForecastCell<T>
     identical(total, @totals[offset][age])
   }
 
-  @cell(@triangle.offset_of(origin), age)
+  @cell(@triangle.place_by_origin_age(origin, age))
 }
 
 pub fn Forecast.at_origin_calendar(self, origin: Period, calendar: Period) -> ForecastCell<T>
@@ -58,8 +58,7 @@ pub fn Forecast.at_origin_calendar(self, origin: Period, calendar: Period) -> Fo
   claim never panics
   claim fails == (origin.grain != @triangle.first.grain or calendar.grain != @triangle.first.grain)
 
-  start = @triangle.offset_of(origin)
-  @cell(start, @triangle.offset_of(calendar) - start)
+  @cell(@triangle.place_by_origin_calendar(origin, calendar))
 }
 
 pub fn Forecast.at_age_calendar(self, age: Int, calendar: Period) -> ForecastCell<T>
@@ -70,8 +69,7 @@ pub fn Forecast.at_age_calendar(self, age: Int, calendar: Period) -> ForecastCel
     (result is :outside) == (age < 0 or calendar.number - age < @triangle.first.number)
   }
 
-  offset = @triangle.offset_of(calendar)
-  if 0 <= age <= offset { @cell(offset - age, age) } else { :outside }
+  @cell(@triangle.place_by_age_calendar(age, calendar) else return :outside)
 }
 
 // Follows one group, with an entry for each age from 0 to the final age.
@@ -84,7 +82,11 @@ pub fn Forecast.row(self, origin: Period) -> List<ForecastEntry<T>> fails WrongG
   }
 
   offset = @triangle.offset_of(origin)
-  List.filled_by(@final_age() + 1, age => ForecastEntry { origin, age, cell: @cell(offset, age) })
+  List.filled_by(@final_age() + 1, age => ForecastEntry {
+    origin,
+    age,
+    cell: @cell(Place { origin: offset, age }),
+  })
 }
 
 // Compares the groups at one age, with an entry for each origin.
@@ -95,7 +97,7 @@ pub fn Forecast.column(self, age: Int) -> List<ForecastEntry<T>> {
     entry.origin.number == @triangle.first.number + at and entry.age == age
   }
 
-  List.filled_by(@triangle.size(), origin => @entry(origin, age))
+  List.filled_by(@triangle.size(), origin => @entry(Place { origin, age }))
 }
 
 // Reads one calendar period, with an entry for each of the triangle's origins that isn't later than
@@ -116,9 +118,8 @@ pub fn Forecast.diagonal(self, calendar: Period) -> List<ForecastEntry<T>> fails
     }
   }
 
-  offset = @triangle.offset_of(calendar)
-  if offset < 0 { return [] }
-  List.filled_by(min(offset + 1, @triangle.size()), origin => @entry(origin, offset - origin))
+  diagonal = @triangle.places_in(calendar)
+  List.filled_by(diagonal.size, origin => @entry(diagonal.place(origin)))
 }
 
 // Whether each entry has the cell that's at its origin and age.
@@ -128,17 +129,17 @@ pub spec fn Forecast.holds(self, entries: [ForecastEntry<T>]) -> Bool {
   }
 }
 
-fn Forecast.entry(self, origin: Int, age: Int) -> ForecastEntry<T> {
-  ForecastEntry { origin: @triangle.period_at(origin), age, cell: @cell(origin, age) }
+fn Forecast.entry(self, place: Place) -> ForecastEntry<T> {
+  ForecastEntry { origin: @triangle.period_at(place.origin), age: place.age, cell: @cell(place) }
 }
 
-fn Forecast.cell(self, origin: Int, age: Int) -> ForecastCell<T> {
+fn Forecast.cell(self, place: Place) -> ForecastCell<T> {
   // An importer's `must not panic` needs this to print a forecast. The claim on `text` won't do.
   claim never panics
 
-  match @triangle.cell(origin, age) {
+  match @triangle.cell(place) {
     :observed(value) => :observed(value)
-    :partial(_) | :future => if @estimate(origin, age) is some(value) {
+    :partial(_) | :future => if @estimate(place) is some(value) {
       :estimated(value)
     } else {
       :unknown
@@ -148,7 +149,8 @@ fn Forecast.cell(self, origin: Int, age: Int) -> ForecastCell<T> {
 }
 
 // Returns the estimate, in the triangle's form, for a cell that's partial or future.
-fn Forecast.estimate(self, origin: Int, age: Int) -> T? {
+fn Forecast.estimate(self, place: Place) -> T? {
+  Place { origin, age } = place
   totals = try @totals.get(origin)
   total = try totals.get(age)
   match @form() {

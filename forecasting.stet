@@ -141,7 +141,7 @@ pub fn Forecast.groups_counted(self, age: Int) -> Size {
 pub spec fn Triangle.differs_only_where_partial(self, other: Triangle<T>) -> Bool {
   @form == other.form and @has_shape_of(other) and every calendar in 0..@size() {
     every origin in 0..=calendar {
-      if @cell(origin, calendar - origin) is :observed(value) {
+      if @cell(Place { origin, age: calendar - origin }) is :observed(value) {
         identical(value, other.diagonals[calendar][origin])
       }
     }

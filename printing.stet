@@ -29,7 +29,7 @@ pub Triangle<T> is Shown {
   fn text(self) -> Text {
     claim never panics
 
-    table_of(@origins(), @size(), (origin, age) => "{@cell(origin, age)}")
+    table_of(@origins(), @size(), place => "{@cell(place)}")
   }
 }
 
@@ -37,12 +37,12 @@ pub Forecast<T> is Shown {
   fn text(self) -> Text {
     claim never panics
 
-    table_of(@origins(), @final_age() + 1, (origin, age) => "{@cell(origin, age)}")
+    table_of(@origins(), @final_age() + 1, place => "{@cell(place)}")
   }
 }
 
 // A table with a row for each origin and a column for each age.
-fn table_of(origins: [Period], ages: Int, cell_text: fn(Int, Int) -> Text) -> Text {
+fn table_of(origins: [Period], ages: Int, cell_text: fn(Place) -> Text) -> Text {
   var rows: List<List<Text>> = [["origin"]], alignments: List<unicode.Align> = [:left]
   for age in 0..ages {
     rows[0].push("{age}")
@@ -51,7 +51,7 @@ fn table_of(origins: [Period], ages: Int, cell_text: fn(Int, Int) -> Text) -> Te
 
   for offset, origin in origins {
     var row: List<Text> = ["{origin}"]
-    for age in 0..ages { row.push(cell_text(offset, age)) }
+    for age in 0..ages { row.push(cell_text(Place { origin: offset, age })) }
     rows.push(row)
   }
 

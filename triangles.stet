@@ -11,8 +11,8 @@ import ./period
 import ./projection { Step }
 import ./tally { Tally }
 
-part coarsening, combining, converting, ending, forecast_cells, forecasting, printing, summing
-part to_come, trimming
+part coarsening, combining, converting, ending, forecast_cells, forecasting, places, printing
+part summing, to_come, trimming
 part proofs/combining, proofs/forecast, proofs/forms, proofs/grand_total, proofs/magnitude
 
 pub trait Amount = amount.Amount
@@ -202,7 +202,7 @@ pub fn Triangle.at_origin_age(self, origin: Period, age: Int) -> Cell<T> fails W
     identical(value, @diagonals[offset + age][offset])
   }
 
-  @cell(@offset_of(origin), age)
+  @cell(@place_by_origin_age(origin, age))
 }
 
 pub fn Triangle.at_origin_calendar(self, origin: Period, calendar: Period) -> Cell<T>
@@ -210,8 +210,7 @@ pub fn Triangle.at_origin_calendar(self, origin: Period, calendar: Period) -> Ce
   claim never panics
   claim fails == (origin.grain != @first.grain or calendar.grain != @first.grain)
 
-  start = @offset_of(origin)
-  @cell(start, @offset_of(calendar) - start)
+  @cell(@place_by_origin_calendar(origin, calendar))
 }
 
 pub fn Triangle.at_age_calendar(self, age: Int, calendar: Period) -> Cell<T> fails WrongGrain {
@@ -221,8 +220,7 @@ pub fn Triangle.at_age_calendar(self, age: Int, calendar: Period) -> Cell<T> fai
     (result is :outside) == (age < 0 or calendar.number - age < @first.number)
   }
 
-  offset = @offset_of(calendar)
-  if 0 <= age <= offset { @cell(offset - age, age) } else { :outside }
+  @cell(@place_by_age_calendar(age, calendar) else return :outside)
 }
 
 // Follows one group, with an entry for each age in 0..size(), including those still in its future.
@@ -235,7 +233,7 @@ pub fn Triangle.row(self, origin: Period) -> List<Entry<T>> fails WrongGrain {
   }
 
   offset = @offset_of(origin)
-  List.filled_by(@size(), age => Entry { origin, age, cell: @cell(offset, age) })
+  List.filled_by(@size(), age => Entry { origin, age, cell: @cell(Place { origin: offset, age }) })
 }
 
 // Compares the groups at one age, with an entry for each origin, including those that are too
@@ -247,7 +245,7 @@ pub fn Triangle.column(self, age: Int) -> List<Entry<T>> {
     entry.origin.number == @first.number + at and entry.age == age
   }
 
-  List.filled_by(@size(), origin => @entry(origin, age))
+  List.filled_by(@size(), origin => @entry(Place { origin, age }))
 }
 
 // Reads one calendar period, with an entry for each of the triangle's origins that isn't later than
@@ -265,9 +263,8 @@ pub fn Triangle.diagonal(self, calendar: Period) -> List<Entry<T>> fails WrongGr
     }
   }
 
-  offset = @offset_of(calendar)
-  if offset < 0 { return [] }
-  List.filled_by(min(offset + 1, @size()), origin => @entry(origin, offset - origin))
+  diagonal = @places_in(calendar)
+  List.filled_by(diagonal.size, origin => @entry(diagonal.place(origin)))
 }
 
 // Whether each entry has the cell that's at its origin and age.
@@ -277,11 +274,12 @@ pub spec fn Triangle.holds(self, entries: [Entry<T>]) -> Bool {
   }
 }
 
-fn Triangle.entry(self, origin: Int, age: Int) -> Entry<T> {
-  Entry { origin: @period_at(origin), age, cell: @cell(origin, age) }
+fn Triangle.entry(self, place: Place) -> Entry<T> {
+  Entry { origin: @period_at(place.origin), age: place.age, cell: @cell(place) }
 }
 
-fn Triangle.cell(self, origin: Int, age: Int) -> Cell<T> {
+fn Triangle.cell(self, place: Place) -> Cell<T> {
+  Place { origin, age } = place
   if origin < 0 or age < 0 { return :outside }
   if age >= @size() - origin { return :future }
   calendar = origin + age
@@ -289,22 +287,6 @@ fn Triangle.cell(self, origin: Int, age: Int) -> Cell<T> {
   starts_late = origin == 0 and @missing_at_start > 0
   ends_early = calendar == @size() - 1 and @is_unfinished(origin)
   if starts_late or ends_early { :partial(value) } else { :observed(value) }
-}
-
-fn Triangle.offset_of(self, given: Period) -> Int fails WrongGrain {
-  claim if fails WrongGrain(wrong) {
-    wrong.expected == @first.grain and wrong.given == given.grain
-  }
-
-  if given.grain != @first.grain {
-    fail WrongGrain { expected: @first.grain, given: given.grain }
-  }
-
-  given.number - @first.number
-}
-
-fn Triangle.period_at(self, offset: Int) -> Period {
-  Period { grain: @first.grain, number: @first.number + offset }
 }
 
 // The observations cover the months in first_month()..end_month(), by their numbers.
