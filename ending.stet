@@ -23,14 +23,9 @@ fn Triangle.missing_at_end(self) -> Int {
 
 // How many of the newest groups have a partial cell on the latest diagonal.
 fn Triangle.unfinished_groups(self) -> Size {
-  match @ending {
-    :finished => 0
-    :early(_) => @size()
-    :uneven(groups) => groups
-  }
+  // A match here would keep a caller's loop over cells from being vectorized.
+  if @ending is :uneven(groups) { groups } else if @ending is :early(_) { @size() } else { 0 }
 }
-
-fn Triangle.is_unfinished(self, origin: Int) -> Bool { origin >= @size() - @unfinished_groups() }
 
 // The laws can't read `ending`, so they ask these two. The first is about the whole triangle.
 internal spec fn Triangle.has_uneven_ending(self) -> Bool { @ending is :uneven(_) }

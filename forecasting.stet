@@ -99,7 +99,8 @@ fn Triangle.observed_ages(self, origin: Size) -> Size {
   require origin < @size()
 
   if origin == 0 and @missing_at_start > 0 { return 0 }
-  @size() - origin - if @is_unfinished(origin) { 1 } else { 0 }
+  latest_age = @size() - 1 - origin
+  if latest_age < @unfinished_groups() { latest_age } else { latest_age + 1 }
 }
 
 // Returns each group's latest amount, partial or not.

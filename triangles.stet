@@ -280,12 +280,15 @@ fn Triangle.entry(self, place: Place) -> Entry<T> {
 
 fn Triangle.cell(self, place: Place) -> Cell<T> {
   Place { origin, age } = place
+
+  // This comes before the tests so that a caller's loop works it out only once.
+  unfinished = @unfinished_groups()
   if origin < 0 or age < 0 { return :outside }
   if age >= @size() - origin { return :future }
   calendar = origin + age
   value = @diagonals[calendar][origin]
   starts_late = origin == 0 and @missing_at_start > 0
-  ends_early = calendar == @size() - 1 and @is_unfinished(origin)
+  ends_early = calendar == @size() - 1 and age < unfinished
   if starts_late or ends_early { :partial(value) } else { :observed(value) }
 }
 
