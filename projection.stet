@@ -1,6 +1,7 @@
 // The arithmetic of a forecast. It's given each group's fully observed running totals, oldest group
 // first, and never the triangle. So nothing here can depend on a partial cell or on the form.
 import ./amount { Amount }
+import ./cancelling { Peak }
 import ./failures { BadChoice, Overflow }
 import ./tally { Tally }
 
@@ -43,8 +44,8 @@ pub fn steps_of<T: Amount>(
     fail BadChoice.beyond_final_age(beyond.age)
   }
 
-  var peaks = List.filled(observed.size, 0.0)
-  List.filled_by(final_age, age => step_at(observed, edit peaks, age, window, own.get(age)))
+  growths = growths_by_age(observed, final_age, window)
+  List.filled_by(final_age, age => step_at(growths, age, own.get(age)))
 }
 
 fn by_age(own_factors: [OwnFactor]) -> Map<Int, F64> fails BadChoice {
@@ -107,45 +108,70 @@ fn moved_on(start: Size, own: Map<Int, F64>) -> Int {
   age
 }
 
-// A group's totals at one age and at the next. Its peak is the largest that it has at that age or
-// an earlier one, ignoring signs.
-data Growth<T: Amount> { total: T, next: T, peak: F64 }
+// The groups that count at one age, and the sums of their totals at that age and at the next. The
+// peak is of their totals at that age and all the earlier ones.
+type Growth<T: Amount> { groups: Size, before: Tally<T>, after: Tally<T>, peak: Peak<T> }
+  // A group adds at most one piece, so a tally can't outgrow a list.
+  claim @before.pieces.size <= @groups + 1 and @after.pieces.size <= @groups + 1
 
-// This is called for each age in turn, and brings the groups' peaks up to that age.
-fn step_at<T: Amount>(
-  observed: [List<T>],
-  edit peaks: [F64],
-  age: Size,
-  window: Int?,
-  own_factor: F64?,
-) -> Step fails Overflow {
-  require peaks.size == observed.size and (window else 1) >= 1
-  claim if succeeds and own_factor is not none { identical(result.factor, own_factor) }
-
-  var groups = List<Growth<T>>()
-  for origin, totals in observed {
-    next = totals.get(age + 1) else continue
-    peaks[origin] = max(peaks[origin], totals[age].float_units().abs())
-    groups.push(Growth { total: totals[age], next, peak: peaks[origin] })
-  }
-
-  counted = groups.last_items(window else groups.size)
-  Step { factor: own_factor else ratio_of_sums(counted), groups_counted: counted.size }
+fn Growth.new() -> Growth<T> {
+  Growth { groups: 0, before: Tally.new(), after: Tally.new(), peak: Peak.new() }
 }
 
-fn ratio_of_sums<T: Amount>(groups: [Growth<T>]) -> F64? fails Overflow {
-  var before = Tally<T>.new(), after = Tally<T>.new(), peak = 0.0
-  for group in groups {
-    before.add(group.total)
-    after.add(group.next)
-    peak = max(peak, group.peak)
+fn Growth.add_group(edit self, total: T, next: T, peak: Peak<T>) {
+  @groups += 1
+  @before.add(total)
+  @after.add(next)
+  @peak.include(peak)
+}
+
+// Returns a growth for each age before the final one, for as long as some group has a next total.
+fn growths_by_age<T: Amount>(observed: [List<T>], final_age: Int, window: Int?) -> List<Growth<T>> {
+  longest = observed.max_by(totals => totals.size)?.size else 0
+  ages = max(min(longest - 1, final_age), 0)
+  starts = List.filled_by(ages, age => window_start(observed, age, window))
+  var growths = List.filled_by(ages, _ => Growth<T>.new())
+  for origin, totals in observed {
+    invariant every growth in growths { growth.groups <= origin }
+
+    var peak = Peak<T>.new()
+    for age in 0..min(totals.size - 1, ages) {
+      invariant every at, growth in growths {
+        growth.groups <= origin + if at < age { 1 } else { 0 }
+      }
+
+      peak.include_total(totals[age])
+      if origin >= starts[age] { growths[age].add_group(totals[age], totals[age + 1], peak) }
+    }
   }
 
-  // Floats that cancel leave their rounding error behind, in proportion to what they once were.
-  negligible = if T.is_exact { 0.0 } else { peak / 1e12 }
-  divisor = before.float_units()
-  if divisor.abs() <= negligible { return none }
-  ratio = after.float_units() / divisor
+  growths
+}
+
+// Returns the offset at which an age's window begins, so that it holds the newest groups that
+// count.
+fn window_start<T: Amount>(observed: [List<T>], age: Size, window: Int?) -> Size {
+  size = window else return 0
+  var counted = 0
+  for origin, totals in reverse observed {
+    if age < totals.size - 1 { counted += 1 }
+    if counted == size { return origin }
+  }
+
+  0
+}
+
+fn step_at<T: Amount>(growths: [Growth<T>], age: Size, own_factor: F64?) -> Step fails Overflow {
+  claim if succeeds and own_factor is not none { identical(result.factor, own_factor) }
+
+  growth = growths.get(age) else return Step { factor: own_factor, groups_counted: 0 }
+  Step { factor: own_factor else growth.factor(), groups_counted: growth.groups }
+}
+
+fn Growth.factor(self) -> F64? fails Overflow {
+  divisor = @before.float_units()
+  if @peak.counts_as_zero(divisor) { return none }
+  ratio = @after.float_units() / divisor
 
   // An infinite divisor would pass for a factor of 0.
   if not (divisor.is_finite() and ratio.is_finite()) { fail Overflow {} }
