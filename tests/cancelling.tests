@@ -1,8 +1,6 @@
 // Floats that cancel leave a little rounding error, which mustn't become a factor's divisor.
-import triangles { Amount, Form, OwnFactor, Triangle }
-import ./helpers { built, factors, rows_of, summary, years }
-
-type Usd = Decimal(2)
+import triangles { Form, OwnFactor }
+import ./helpers { Usd, built, built_by, factors, rows_of, summary, years }
 
 test "groups of floats that cancel each other have no factor" {
   forecast = years<F64>([[0.1, 1.0, 1.0, 1.0], [0.2, 1.0, 1.0], [-0.3, 1.0], [5.0]]).forecast()
@@ -66,15 +64,6 @@ type Groups = Int where 0 <= it <= 6
 type Window = Int where 1 <= it <= 4
 type Fine = Decimal(9)
 
-// The cells are given by origin and then by age.
-fn drawn<T: Amount>(form: Form, groups: Groups, cell: fn(Int, Int) -> T) -> Triangle<T> {
-  diagonals = List.filled_by(groups, calendar => {
-    List.filled_by(calendar + 1, origin => cell(origin, calendar - origin))
-  })
-
-  built<T>("2023", form, diagonals)
-}
-
 // A float can't hold a tenth, so these sums round.
 test "tenths have the same forecast as floats that they have as decimals" (
   tenths: [[Count; 6]; 6],
@@ -82,13 +71,12 @@ test "tenths have the same forecast as floats that they have as decimals" (
   form: Form,
   window: Window?,
 ) {
-  floats =
-    drawn<F64>(form, groups, (origin, age) => F64(tenths[origin][age]) / 10.0).forecast(window)
-  decimals = drawn<Fine>(
-    form,
-    groups,
-    (origin, age) => Fine.units(tenths[origin][age] * 100_000_000),
-  ).forecast(window)
+  floats = built_by<F64>("2023", form, groups, (origin, age) => F64(tenths[origin][age]) / 10.0)
+    .forecast(window)
+
+  decimals = built_by<Fine>("2023", form, groups, (origin, age) => {
+    Fine.units(tenths[origin][age] * 100_000_000)
+  }).forecast(window)
 
   expect floats.final_age() == decimals.final_age()
   for origin in decimals.origins() {
@@ -115,7 +103,7 @@ test "a factor of floats is missing just if its divisor is within a trillionth o
     if is_large { count * trillion } else { count }
   }))
 
-  floats = drawn<F64>(:running_totals, groups, (origin, age) => F64(totals[origin][age]))
+  floats = built_by<F64>("2023", :running_totals, groups, (origin, age) => F64(totals[origin][age]))
   forecast = each(floats, floats.to_increments()).forecast(window)
   for age in 0..forecast.final_age() {
     counted = totals[..groups - age - 1].last_items(window else groups)

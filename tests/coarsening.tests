@@ -1,5 +1,5 @@
 import triangles { BadDiagonal, Grain, Overflow, TooFine }
-import ./helpers { built, ones, period, sample }
+import ./helpers { Tokens, Usd, built, ones, period, sample, uniform }
 
 test "whole quarters make an ordinary triangle" {
   expect ones("2026-01", 6).coarsened(:quarter) == built<Int>("2026-Q1", :increments, [[6], [9, 6]])
@@ -86,15 +86,10 @@ test "a coarse cell that doesn't fit is a failure" {
   expect triangle.coarsened(:quarter) fails Overflow {}
 }
 
-// This only holds numbers up to about 9.22.
-type Tokens = Decimal(18)
-
 test "only a coarse cell has to fit, and not each sum of its parts" {
   quarters = built<Tokens>("2026-01", :increments, [[5], [5, -4]]).coarsened(:quarter)
   expect quarters.at_origin_age(period("2026-Q1"), 0) == :partial(6)
 }
-
-type Usd = Decimal(2)
 
 test "decimals and floats coarsen too" {
   expect built<Usd>("2026-Q1", :increments, [[0.1], [0.2, 5]]).coarsened(:year).grand_total() == 5.3
@@ -104,7 +99,6 @@ test "decimals and floats coarsen too" {
 
 test "a year of amounts as large as 10^16 fits" {
   amount = each(10_000_000_000_000_000, -10_000_000_000_000_000)
-  diagonals = List.filled_by(24, offset => List.filled(offset + 1, amount))
-  years = built<Int>("2025-01", :increments, diagonals).coarsened(:year)
+  years = uniform<Int>("2025-01", 24, amount).coarsened(:year)
   expect years.at_origin_age(period("2025"), 1) == :observed(144 * amount)
 }

@@ -1,5 +1,5 @@
 import triangles { Amount, BadDiagonal, Behind, Grain, Overflow, Triangle, WrongForm, WrongGrain }
-import ./helpers { built, huge, ones, period, rows_of, years }
+import ./helpers { Usd, built, huge, ones, period, rows_of, years }
 
 fn north() -> Triangle<Int> {
   built<Int>("2026-01", :increments, [[100], [60, 120], [0, 70, 90]])
@@ -71,8 +71,6 @@ test "different grains are refused, whatever the forms" {
   expect north().combined_with(quarters) fails WrongGrain { expected: :month, given: :quarter }
   expect quarters.combined_with(north()) fails WrongGrain { expected: :quarter, given: :month }
 }
-
-type Usd = Decimal(2)
 
 test "a cell is exact, and is refused if it doesn't fit" {
   expect single<Usd>(0.10).combined_with(single<Usd>(0.20)) == single<Usd>(0.30)

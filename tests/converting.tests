@@ -1,5 +1,5 @@
 import triangles { Overflow }
-import ./helpers { built, period, sample }
+import ./helpers { Usd, built, period, sample }
 
 test "running totals add up along each row, and stop at the future" {
   totals = sample().to_running_totals()
@@ -25,8 +25,6 @@ test "an answer that doesn't fit is a failure" {
   expect built<Int>("2025", :increments, [[most], [1, 0]]).to_running_totals() fails Overflow {}
   expect built<Int>("2025", :running_totals, [[-1], [most, 0]]).to_increments() fails Overflow {}
 }
-
-type Usd = Decimal(2)
 
 test "decimals convert exactly" {
   paid = built<Usd>("2025", :increments, [[0.1], [0.2, 5]])

@@ -1,7 +1,5 @@
 import triangles { ForecastEntry, Overflow, WrongGrain }
-import ./helpers { built, claims_paid, huge, period, quarters_of_tens, rows_of, years }
-
-type Usd = Decimal(2)
+import ./helpers { Usd, built, claims_paid, huge, period, quarters_of_tens, rows_of, years }
 
 fn listed(entries: [ForecastEntry<Int>]) -> Text {
   entries.map(entry => "{entry.origin}+{entry.age}={entry.cell}").join(" ")

@@ -1,7 +1,5 @@
 import triangles { Overflow }
-import ./helpers { built, claims_paid, factors, huge, quarters_of_tens, years }
-
-type Usd = Decimal(2)
+import ./helpers { Usd, built, claims_paid, factors, huge, quarters_of_tens, years }
 
 test "a factor is a ratio of summed running totals, in either form" {
   forecast = each(claims_paid(), claims_paid().to_increments()).forecast()

@@ -1,9 +1,7 @@
 // Compares a forecast with a slow model of the ticket's words. The model reads a triangle's cells
 // as a user would, works each answer out from scratch, and keeps its fractions exact.
 import triangles { Amount, BadChoice, Cell, Forecast, Form, Grain, OwnFactor, Period, Triangle }
-import ./helpers { after, built }
-
-type Usd = Decimal(2)
+import ./helpers { Usd, after, built, built_by }
 
 data Fraction { above: i128, below: i128 }
 
@@ -197,20 +195,32 @@ fn Case.own_factors(self) -> List<OwnFactor> {
   @own.map(given => OwnFactor { age: given.age, factor: F64(given.halves) / 2.0 })
 }
 
-// Starts a triangle some periods earlier. That makes a partial first row whole, even with none.
-fn after_zeros<T: Amount>(triangle: Triangle<T>, groups: Size) -> Triangle<T> {
-  zeros = List.filled_by(triangle.size() + groups, calendar => List.filled(calendar + 1, T.zero()))
-  triangle.combined_with(built<T>("{after(triangle.first, -groups)}", triangle.form, zeros))
+// Starts a triangle at the beginning of a period, with zeros for the groups that it lacked.
+fn with_zeros_from<T: Amount>(triangle: Triangle<T>, first: Period) -> Triangle<T> {
+  size = triangle.first.number + triangle.size() - first.number
+  triangle.combined_with(built_by<T>("{first}", triangle.form, size, (_, _) => T.zero()))
 }
 
-fn Case.totals_after<T: Modeled>(self, zeros: Size) -> Triangle<T> {
-  if zeros == 0 { @totals<T>() } else { after_zeros(@totals<T>(), zeros) }
+fn with_whole_first_row<T: Amount>(triangle: Triangle<T>) -> Triangle<T> {
+  with_zeros_from(triangle, triangle.first)
+}
+
+// Puts some groups of zeros before the oldest, one at a time.
+fn after_zeros<T: Amount>(triangle: Triangle<T>, groups: Size) -> Triangle<T> {
+  var longer = copy triangle
+  for _ in 0..groups { longer = with_zeros_from(longer, after(longer.first, -1)) }
+  longer
 }
 
 fn compare<T: Modeled>(case: Case, zeros: Size) {
-  model = Model { totals: case.totals_after<Int>(zeros), window: case.window, own: case.own }
+  model = Model {
+    totals: after_zeros(case.totals<Int>(), zeros),
+    window: case.window,
+    own: case.own,
+  }
+
   own = case.own_factors()
-  triangle = case.totals_after<T>(zeros)
+  triangle = after_zeros(case.totals<T>(), zeros)
   bad_ages = own
     .map(given => given.age)
     .filter(age => age > model.final_age() or own.count(given => given.age == age) > 1)
@@ -279,8 +289,8 @@ test "groups of zeros before the oldest change no other group's forecast" (
   case: Case,
   zeros: Zeros,
 ) {
-  whole = after_zeros(case.totals<Int>(), 0)
-  floats = after_zeros(case.totals<F64>(), 0)
+  whole = with_whole_first_row(case.totals<Int>())
+  floats = with_whole_first_row(case.totals<F64>())
   for count in 0..=case.own.size {
     fewer = Case { ..case, own: case.own[..count] }
     expect_zeros_to_change_nothing(whole, fewer, zeros)

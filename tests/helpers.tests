@@ -1,5 +1,10 @@
 import triangles { Amount, Forecast, Form, Period, Triangle }
 
+pub type Usd = Decimal(2)
+
+// This only holds numbers up to about 9.22.
+pub type Tokens = Decimal(18)
+
 pub fn period(text: Str) -> Period { Period.parse(text) else panic("{text} is a period") }
 
 pub fn after(start: Period, count: Int) -> Period {
@@ -12,6 +17,24 @@ pub fn built<T: Amount>(first: Str, form: Form, diagonals: [List<T>]) -> Triangl
   triangle
 }
 
+// Asks for each cell's amount by its origin's offset and its age.
+pub fn built_by<T: Amount>(
+  first: Str,
+  form: Form,
+  size: Size,
+  cell: fn(Int, Int) -> T,
+) -> Triangle<T> {
+  diagonals = List.filled_by(size, calendar => {
+    List.filled_by(calendar + 1, origin => cell(origin, calendar - origin))
+  })
+
+  built<T>(first, form, diagonals)
+}
+
+pub fn uniform<T: Amount>(first: Str, size: Size, increment: T) -> Triangle<T> {
+  built_by<T>(first, :increments, size, (_, _) => increment)
+}
+
 //          age 0   1   2
 // 2025-11     10   5   0
 // 2025-12     20  -7
@@ -21,29 +44,18 @@ pub fn sample() -> Triangle<Int> {
 }
 
 // Every increment is 1, so a coarse cell counts its observed parts.
-pub fn ones(first: Str, size: Size) -> Triangle<Int> {
-  built<Int>(first, :increments, List.filled_by(size, offset => List.filled(offset + 1, 1)))
-}
+pub fn ones(first: Str, size: Size) -> Triangle<Int> { uniform<Int>(first, size, 1) }
 
 // Builds running totals from a row for each year from 2023.
 pub fn years<T: Amount>(rows: [List<T>]) -> Triangle<T> {
-  diagonals = List.filled_by(rows.size, calendar => {
-    List.filled_by(calendar + 1, origin => rows[origin][calendar - origin])
-  })
-
-  built<T>("2023", :running_totals, diagonals)
+  built_by<T>("2023", :running_totals, rows.size, (origin, age) => rows[origin][age])
 }
 
 pub fn claims_paid() -> Triangle<Int> { years<Int>([[100, 150, 180], [200, 330], [60]]) }
 
-// Every increment is 10.
-pub fn tens(first: Str, size: Size) -> Triangle<Int> {
-  built<Int>(first, :increments, List.filled_by(size, offset => List.filled(offset + 1, 10)))
-}
-
 // The running totals by quarter of some months in which every increment is 10.
 pub fn quarters_of_tens(first: Str, months: Size) -> Triangle<Int> {
-  tens(first, months).coarsened(:quarter).to_running_totals()
+  uniform<Int>(first, months, 10).coarsened(:quarter).to_running_totals()
 }
 
 // A forecast's rows on one line, parted by slashes.

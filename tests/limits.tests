@@ -1,9 +1,7 @@
 // Adds up amounts so large that two of them can overflow, and compares each answer with that of a
 // triangle of small Ints.
 import triangles { Amount, Cell, Form, Grain, Overflow, Triangle }
-import ./helpers { built }
-
-type Tokens = Decimal(18)
+import ./helpers { Tokens, built }
 
 // A count stands for that many sevenths of about the largest value, so only those from -7 to 7 fit.
 trait Huge: Amount { of_count(count: Int) -> Self uses nothing }

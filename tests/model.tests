@@ -2,8 +2,7 @@
 // calls. The model works out each cell from the spec's words, and shares no code with the package.
 import time
 import triangles { Amount, BadDiagonal, Behind, Cell, Form, Grain, Period, TooFine, Triangle }
-
-type Usd = Decimal(2)
+import ./helpers { Usd }
 
 // The model counts in whole numbers, which stand for cents of money or for eighths in a float.
 // Small numbers of eighths add without rounding, so every type has one right answer.

@@ -1,5 +1,5 @@
 import triangles { Entry, Triangle, WrongGrain }
-import ./helpers { built, period, sample }
+import ./helpers { Usd, built, period, sample }
 
 fn listed(entries: [Entry<Int>]) -> Text {
   entries.map(entry => "{entry.origin}+{entry.age}={entry.cell}").join(" ")
@@ -32,8 +32,6 @@ test "a row or a diagonal of another grain is refused" {
 test "origins are listed oldest first" {
   expect sample().origins() == ["2025-11", "2025-12", "2026-01"].map(text => period(text))
 }
-
-type Usd = Decimal(2)
 
 test "a triangle prints as a table" {
   expect "{sample()}" == """

@@ -1,5 +1,5 @@
 import triangles { Amount, Form, Grain, Overflow, Triangle }
-import ./helpers { built, period, sample }
+import ./helpers { Usd, built, period, sample, uniform }
 
 test "the grand total is the same in either form" {
   expect sample().grand_total() == 58
@@ -51,8 +51,7 @@ test "a grand total of floats is never infinite" {
 }
 
 fn expect_total_of_50_years<T: Amount>(amount: T, total: T) {
-  diagonals = List.filled_by(600, offset => List.filled(offset + 1, amount))
-  months = built<T>("1977-02", :increments, diagonals)
+  months = uniform("1977-02", 600, amount)
   totals = months.to_running_totals()
   expect totals.to_increments() == months
   for triangle in [months, totals] {
@@ -61,8 +60,6 @@ fn expect_total_of_50_years<T: Amount>(amount: T, total: T) {
     expect triangle.coarsened(:year).grand_total() == total
   }
 }
-
-type Usd = Decimal(2)
 
 test "50 years of months have one grand total, in each form and grain" {
   // There are 180,300 cells.

@@ -1,9 +1,8 @@
 import triangles { Grain, Overflow, OwnFactor, WrongGrain }
 import ./helpers {
-  built, claims_paid, factors, huge, period, quarters_of_tens, rows_of, summary, tens, years,
+  Usd, built, built_by, claims_paid, factors, huge, period, quarters_of_tens, rows_of, summary,
+  uniform, years,
 }
-
-type Usd = Decimal(2)
 
 test "the amounts to come are the same in either form" {
   paid = each(claims_paid(), claims_paid().to_increments())
@@ -23,14 +22,14 @@ test "what a partial cell has recorded is no longer to come" {
 }
 
 test "a group that has moved since the final age is left out, in either form" {
-  steps = tens("2026-01", 23).coarsened(:year)
+  steps = uniform<Int>("2026-01", 23, 10).coarsened(:year)
   paid = each(steps, steps.to_running_totals())
   expect rows_of(paid.forecast()) == "780 / ?"
   expect summary(paid.forecast()) == "? + ? = 0 without [2026, 2027]"
 }
 
 test "an own factor that reaches a group's partial cell gives it an amount to come" {
-  paid = tens("2026-01", 23).coarsened(:year).to_running_totals()
+  paid = uniform<Int>("2026-01", 23, 10).coarsened(:year).to_running_totals()
   forecast = paid.forecast(own_factors: [OwnFactor { age: 0, factor: 3.0 }])
   expect rows_of(forecast) == "780 ~2340 / ? ?"
   expect summary(forecast) == "240 + ? = 240 without [2027]"
@@ -98,11 +97,7 @@ test "every grain has the same sum to come, but for a newest group that's only p
   )
 
   by_age = [200, 250, 180, 120, 80, 60, 40, 30, 20, 10, 6, 4]
-  diagonals = List.filled_by(size, calendar => {
-    List.filled_by(calendar + 1, origin => by_age.get(calendar - origin) else 0)
-  })
-
-  months = built<Int>("2023-01", :increments, diagonals)
+  months = built_by<Int>("2023-01", :increments, size, (_, age) => by_age.get(age) else 0)
   sum = months.coarsened(grain).forecast().sum_to_come()
   expect "{sum.amount} without {sum.left_out}" == expected
 }

@@ -1,6 +1,6 @@
 // A group that has only zeros shows nothing of how long the others go on growing.
 import triangles { BadChoice, OwnFactor, Triangle }
-import ./helpers { built, factors, period, quarters_of_tens, rows_of, summary, years }
+import ./helpers { built, built_by, factors, period, quarters_of_tens, rows_of, summary, years }
 
 fn after_a_year_of_zeros() -> Triangle<Int> {
   built<Int>("2022", :running_totals, [[0], [0, 100], [0, 150, 200], [0, 180, 330, 60]])
@@ -30,19 +30,17 @@ test "own factors go on from the final age of the other groups" {
 }
 
 test "a year of zeros doesn't hide a group that has moved since the final age" {
-  diagonals = List.filled_by(35, calendar => {
-    List.filled_by(calendar + 1, origin => if origin < 12 { 0 } else { 10 })
-  })
-
-  steps = built<Int>("2025-01", :increments, diagonals).coarsened(:year)
+  months =
+    built_by<Int>("2025-01", :increments, 35, (origin, _) => if origin < 12 { 0 } else { 10 })
+  steps = months.coarsened(:year)
   forecast = each(steps, steps.to_running_totals()).forecast()
   expect rows_of(forecast) == "0 / 780 / ?"
   expect summary(forecast) == "0 + ? + ? = 0 without [2026, 2027]"
 }
 
 test "a group of zeros whose partial cell has moved is left out" {
-  diagonals = List.filled_by(7, calendar => List.filled(calendar + 1, calendar / 6))
-  forecast = built<Int>("2026-01", :increments, diagonals).coarsened(:quarter).forecast()
+  months = built_by<Int>("2026-01", :increments, 7, (origin, age) => (origin + age) / 6)
+  forecast = months.coarsened(:quarter).forecast()
   expect forecast.final_age() == 0 and forecast.at_origin_age(period("2026-Q1"), 1) == :observed(0)
   expect summary(forecast) == "? + ? + ? = 0 without [2026-Q1, 2026-Q2, 2026-Q3]"
 }
@@ -77,8 +75,7 @@ test "a group that has fallen to zero still sets the final age" {
 test "zeros that complete a partial first row let it count" {
   expect rows_of(quarters_of_tens("2026-02", 5).forecast()) == "? / 60"
 
-  diagonals =
-    List.filled_by(6, calendar => List.filled_by(calendar + 1, origin => min(origin, 1) * 10))
-  completed = built<Int>("2026-01", :increments, diagonals).coarsened(:quarter).to_running_totals()
+  months = built_by<Int>("2026-01", :increments, 6, (origin, _) => min(origin, 1) * 10)
+  completed = months.coarsened(:quarter).to_running_totals()
   expect rows_of(completed.forecast()) == "30 90 / 60 ~180"
 }
