@@ -19,6 +19,7 @@ import local/triangles {
 must not panic
 
 type Rate = Decimal(4)
+type Usd = Decimal(2)
 
 fn make_every_forecast_call<T: Amount>(triangle: Triangle<T>) {
   first = triangle.first
@@ -68,12 +69,19 @@ fn print_records(first: Period) {
   Console.print("{shares.forecast().diagonal(first)} {shares.forecast().sum_to_come().amount}")
 }
 
+fn print_forecast<T: Amount>(amount: T) {
+  Console.print("{single(Period.year(2026), amount).to_running_totals().forecast()}")
+}
+
 fn print_everything(first: Period) {
   print_records(first)
   count = make_every_call<Int>(first, 3)
   rate = make_every_call<Rate>(first, 0.25)
   share = make_every_call<F64>(first, 0.5)
   Console.print("{count} {rate} {share}")
+  print_forecast<Int>(3)
+  print_forecast<Usd>(3)
+  print_forecast<F64>(3.0)
 }
 
 fn main() {
@@ -95,4 +103,11 @@ fn main() {
 END
 
 stet release
-test "$(out/main | tail -n 1)" = "3 0.2500 0.5"
+out/main > printed
+test "$(tail -n 7 printed)" = "3 0.2500 0.5
+origin  0
+2026    3
+origin     0
+2026    3.00
+origin  0
+2026    3"
