@@ -44,7 +44,7 @@ pub fn steps_of<T: Amount>(
     fail BadChoice.beyond_final_age(beyond.age)
   }
 
-  growths = growths_by_age(observed, final_age, window)
+  growths = growths_by_age(observed, final_age, window, own)
   List.filled_by(final_age, age => step_at(growths, age, own.get(age)))
 }
 
@@ -110,27 +110,41 @@ fn moved_on(start: Size, own: Map<Int, F64>) -> Int {
 
 // The groups that count at one age, and the sums of their totals at that age and at the next. The
 // peak is of their totals at that age and all the earlier ones.
-type Growth<T: Amount> { groups: Size, before: Tally<T>, after: Tally<T>, peak: Peak<T> }
+type Growth<T: Amount> {
+  groups: Size,
+  before: Tally<T>,
+  after: Tally<T>,
+  peak: Peak<T>,
+
+  // If an own factor takes this one's place, the groups are only counted.
+  is_replaced: Bool,
+}
   // A group adds at most one piece, so a tally can't outgrow a list.
   claim @before.pieces.size <= @groups + 1 and @after.pieces.size <= @groups + 1
 
-fn Growth.new() -> Growth<T> {
-  Growth { groups: 0, before: Tally.new(), after: Tally.new(), peak: Peak.new() }
+fn Growth.new(is_replaced: Bool) -> Growth<T> {
+  Growth { groups: 0, before: Tally.new(), after: Tally.new(), peak: Peak.new(), is_replaced }
 }
 
 fn Growth.add_group(edit self, total: T, next: T, peak: Peak<T>) {
   @groups += 1
+  if @is_replaced { return }
   @before.add(total)
   @after.add(next)
   @peak.include(peak)
 }
 
 // Returns a growth for each age before the final one, for as long as some group has a next total.
-fn growths_by_age<T: Amount>(observed: [List<T>], final_age: Int, window: Int?) -> List<Growth<T>> {
+fn growths_by_age<T: Amount>(
+  observed: [List<T>],
+  final_age: Int,
+  window: Int?,
+  own: Map<Int, F64>,
+) -> List<Growth<T>> {
   longest = observed.max_by(totals => totals.size)?.size else 0
   ages = max(min(longest - 1, final_age), 0)
   starts = List.filled_by(ages, age => window_start(observed, age, window))
-  var growths = List.filled_by(ages, _ => Growth<T>.new())
+  var growths = List.filled_by(ages, age => Growth<T>.new(is_replaced: own.has(age)))
   for origin, totals in observed {
     invariant every growth in growths { growth.groups <= origin }
 
