@@ -1,6 +1,9 @@
 // Coarsening months into quarters or years, and quarters into years.
 part of triangles
 
+// A year's cell has at most 144 parts, and that many amounts of 10^16 units fit in an Int.
+const modest_units = 10_000_000_000_000_000
+
 // Returns a triangle of longer periods, in the same form. A cell goes to the coarse cell that holds
 // its origin and its calendar period, so a coarse age counts whole calendar quarters or years. A
 // coarse cell is partial if any of its parts is future, or has an origin before this triangle's
@@ -10,7 +13,7 @@ pub fn Triangle.coarsened(self, grain: Grain) -> Triangle<T> fails TooFine | Ove
   claim (fails TooFine) == (grain.months < @first.grain.months)
   claim if fails TooFine(refusal) { refusal.grain == @first.grain and refusal.wanted == grain }
   claim if is_whole<T>() and fails Overflow { @has_oversized_cell(grain) }
-  claim if is_whole<T>() and @has_modest_amounts() { never (fails Overflow) }
+  claim if is_whole<T>() and @has_amounts_within(modest_units) { never (fails Overflow) }
   claim if is_whole<T>() and amount.fits(@magnitude()) { never (fails Overflow) }
   claim if succeeds { result.first.grain == grain and result.form == @form }
   claim if succeeds {
@@ -21,7 +24,7 @@ pub fn Triangle.coarsened(self, grain: Grain) -> Triangle<T> fails TooFine | Ove
     result.unfinished_groups() == @unfinished_by(grain)
   }
 
-  claim if T.is_exact and succeeds { result.is_summed_from(self) }
+  claim if T.is_exact and succeeds { result.has_coarse_amounts_of(self) }
   claim if T.is_exact and succeeds { result.total_units() == @total_units() }
 
   if grain.months < @first.grain.months { fail TooFine { grain: @first.grain, wanted: grain } }
@@ -90,7 +93,7 @@ fn Triangle.unfinished_by(self, grain: Grain) -> Size {
 }
 
 // Whether each cell has the exact amount of its parts.
-pub spec fn Triangle.is_summed_from(self, fine: Triangle<T>) -> Bool {
+pub spec fn Triangle.has_coarse_amounts_of(self, fine: Triangle<T>) -> Bool {
   every calendar in 0..@size() {
     every origin in 0..=calendar {
       @units_at(origin, calendar) == fine.coarse_units(@first, origin, calendar)

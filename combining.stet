@@ -31,9 +31,9 @@ pub fn Triangle.combined_with(self, other: Triangle<T>) -> Triangle<T>
 
   claim if succeeds {
     if @first_month() <= other.first_month() {
-      result.is_sum_of(self, other)
+      result.is_combination_of(self, other)
     } else {
-      result.is_sum_of(other, self)
+      result.is_combination_of(other, self)
     }
   }
 
@@ -60,7 +60,7 @@ fn Triangle.plus_later(self, later: Triangle<T>) -> Triangle<T> fails Overflow {
   require later.size() == 0 or (later.latest() == @latest() and later.size() <= @size())
   claim never panics
   claim if @can_hold(later) {
-    if succeeds { result.is_sum_of(self, later) } else { @overflows_with(later) }
+    if succeeds { result.is_combination_of(self, later) } else { @overflows_with(later) }
   }
 
   if later.size() == 0 { return self }
@@ -107,7 +107,7 @@ pub spec fn Triangle.can_hold(self, later: Triangle<T>) -> Bool {
 }
 
 // Whether this has the earlier triangle's periods, and each cell is the sum of the two.
-pub spec fn Triangle.is_sum_of(self, earlier: Triangle<T>, later: Triangle<T>) -> Bool {
+pub spec fn Triangle.is_combination_of(self, earlier: Triangle<T>, later: Triangle<T>) -> Bool {
   earlier.can_hold(later)
     and @first == earlier.first
     and @form == earlier.form

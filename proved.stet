@@ -172,7 +172,7 @@ pub proof fn only_combining_makes_an_uneven_end<T: Amount>(
   claim not triangle.as_of(date).has_uneven_ending()
   claim if triangle.coarsened(grain) returns coarse { not coarse.has_uneven_ending() }
   claim if triangle.to_running_totals() returns totals { not totals.has_uneven_ending() }
-  claim if triangle.to_increments() returns steps { not steps.has_uneven_ending() }
+  claim if triangle.to_increments() returns increments { not increments.has_uneven_ending() }
 }
 
 // The new period reads as it was given, and every other cell reads as it did.
@@ -209,50 +209,57 @@ pub proof fn totals_and_back_is_exact<T: Amount>(triangle: Triangle<T>) {
 pub proof fn increments_and_back_is_exact<T: Amount>(triangle: Triangle<T>) {
   require is_whole<T>() and triangle.form is :running_totals
 
-  claim if triangle.to_increments() returns steps { steps.to_running_totals() == triangle }
+  claim if triangle.to_increments() returns increments {
+    increments.to_running_totals() == triangle
+  }
 
-  if triangle.to_increments() returns steps {
+  if triangle.to_increments() returns increments {
     prove every calendar in 0..triangle.size() {
       every origin in 0..=calendar {
-        steps.sum_through(origin, calendar) == triangle.units_at(origin, calendar)
+        increments.sum_through(origin, calendar) == triangle.units_at(origin, calendar)
       }
     }
   }
 }
 
-pub proof fn running_totals_keep_the_grand_total<T: Amount>(steps: Triangle<T>) {
-  require is_whole<T>() and steps.form is :increments
+pub proof fn running_totals_keep_the_grand_total<T: Amount>(increments: Triangle<T>) {
+  require is_whole<T>() and increments.form is :increments
 
-  claim if steps.to_running_totals() returns totals and steps.grand_total() returns total {
+  claim if increments.to_running_totals() returns totals
+      and increments.grand_total() returns total {
     totals.grand_total() == total
   }
 
   // None of those calls can fail while the increments' sum fits with their signs ignored.
-  claim if amount.fits(steps.magnitude()) {
-    steps.to_running_totals().grand_total() == steps.grand_total()
+  claim if amount.fits(increments.magnitude()) {
+    increments.to_running_totals().grand_total() == increments.grand_total()
   }
 
-  prove every calendar in 0..steps.size() {
+  prove every calendar in 0..increments.size() {
     every origin in 0..=calendar {
-      -steps.magnitude() <= steps.sum_through(origin, calendar) <= steps.magnitude()
+      -increments.magnitude() <= increments.sum_through(origin, calendar) <= increments.magnitude()
     }
   } by {
-    triangles.total_is_within_magnitude(steps, origin, calendar)
+    triangles.total_is_within_magnitude(increments, origin, calendar)
   }
 
-  if steps.to_running_totals() returns totals { triangles.forms_have_one_total(steps, totals) }
+  if increments.to_running_totals() returns totals {
+    triangles.forms_have_one_total(increments, totals)
+  }
 }
 
 pub proof fn increments_keep_the_grand_total<T: Amount>(totals: Triangle<T>) {
   require is_whole<T>() and totals.form is :running_totals
 
-  claim if totals.to_increments() returns steps and totals.grand_total() returns total {
-    steps.grand_total() == total
+  claim if totals.to_increments() returns increments and totals.grand_total() returns total {
+    increments.grand_total() == total
   }
 
   // The increments convert back to these totals, so the argument for the other direction applies.
   increments_and_back_is_exact(totals)
-  if totals.to_increments() returns steps { triangles.forms_have_one_total(steps, totals) }
+  if totals.to_increments() returns increments {
+    triangles.forms_have_one_total(increments, totals)
+  }
 }
 
 // Converting leaves each cell observed, partial, future or outside, as it was.
@@ -269,8 +276,8 @@ pub proof fn converting_keeps_each_kind_of_cell<T: Amount>(
     is_same_kind(totals.at_origin_age(origin, age), before)
   }
 
-  claim if triangle.to_increments() returns steps {
-    is_same_kind(steps.at_origin_age(origin, age), before)
+  claim if triangle.to_increments() returns increments {
+    is_same_kind(increments.at_origin_age(origin, age), before)
   }
 }
 
@@ -284,17 +291,17 @@ spec fn is_same_kind<T: Amount>(a: Cell<T>, b: Cell<T>) -> Bool {
 }
 
 // With floats, a running total is the previous one plus the increment, as floats add.
-pub proof fn float_totals_add_up(steps: Triangle<F64>, origin: Period, age: Int) {
-  require steps.form is :increments and origin.grain == steps.first.grain
+pub proof fn float_totals_add_up(increments: Triangle<F64>, origin: Period, age: Int) {
+  require increments.form is :increments and origin.grain == increments.first.grain
 
-  claim if steps.to_running_totals() returns totals
-      and steps.at_origin_age(origin, age).value_so_far() is some(step) {
+  claim if increments.to_running_totals() returns totals
+      and increments.at_origin_age(origin, age).value_so_far() is some(increment) {
     totals.at_origin_age(origin, age).value_so_far() is some(total)
       and if age == 0 {
-        identical(total, step)
+        identical(total, increment)
       } else {
         totals.at_origin_age(origin, age - 1).value_so_far() is some(before)
-          and identical(total, before + step)
+          and identical(total, before + increment)
           and total.is_finite()
       }
   }
@@ -304,15 +311,15 @@ pub proof fn float_totals_add_up(steps: Triangle<F64>, origin: Period, age: Int)
 pub proof fn float_increments_are_differences(totals: Triangle<F64>, origin: Period, age: Int) {
   require totals.form is :running_totals and origin.grain == totals.first.grain
 
-  claim if totals.to_increments() returns steps
+  claim if totals.to_increments() returns increments
       and totals.at_origin_age(origin, age).value_so_far() is some(total) {
-    steps.at_origin_age(origin, age).value_so_far() is some(step)
+    increments.at_origin_age(origin, age).value_so_far() is some(increment)
       and if age == 0 {
-        identical(step, total)
+        identical(increment, total)
       } else {
         totals.at_origin_age(origin, age - 1).value_so_far() is some(before)
-          and identical(step, total - before)
-          and step.is_finite()
+          and identical(increment, total - before)
+          and increment.is_finite()
       }
   }
 }
@@ -384,35 +391,39 @@ pub proof fn small_amounts_always_add_up<T: Amount>(fine: Triangle<T>, grain: Gr
 
 // Converting and then coarsening gives the same triangle as coarsening and then converting. If the
 // fine triangle converts and both of its forms coarsen, the coarse one can't fail to convert.
-pub proof fn running_totals_and_coarsening_commute<T: Amount>(steps: Triangle<T>, grain: Grain) {
-  require is_whole<T>() and steps.form is :increments
+pub proof fn running_totals_and_coarsening_commute<T: Amount>(
+  increments: Triangle<T>,
+  grain: Grain,
+) {
+  require is_whole<T>() and increments.form is :increments
 
-  claim if steps.to_running_totals() returns totals
+  claim if increments.to_running_totals() returns totals
       and totals.coarsened(grain) returns coarse_totals
-      and steps.coarsened(grain) returns coarse_steps {
-    coarse_steps.to_running_totals() == coarse_totals
+      and increments.coarsened(grain) returns coarse_increments {
+    coarse_increments.to_running_totals() == coarse_totals
   }
 
-  if steps.to_running_totals() returns totals
+  if increments.to_running_totals() returns totals
       and totals.coarsened(grain) returns coarse_totals
-      and steps.coarsened(grain) returns coarse_steps {
-    triangles.coarse_forms_agree(steps, totals, coarse_steps, coarse_totals)
+      and increments.coarsened(grain) returns coarse_increments {
+    triangles.coarse_forms_agree(increments, totals, coarse_increments, coarse_totals)
   }
 }
 
 pub proof fn increments_and_coarsening_commute<T: Amount>(totals: Triangle<T>, grain: Grain) {
   require is_whole<T>() and totals.form is :running_totals
 
-  claim if totals.to_increments() returns steps
-      and steps.coarsened(grain) returns coarse_steps
+  claim if totals.to_increments() returns increments
+      and increments.coarsened(grain) returns coarse_increments
       and totals.coarsened(grain) returns coarse_totals {
-    coarse_totals.to_increments() == coarse_steps
+    coarse_totals.to_increments() == coarse_increments
   }
 
   increments_and_back_is_exact(totals)
-  if totals.to_increments() returns steps and steps.coarsened(grain) returns coarse_steps {
-    running_totals_and_coarsening_commute(steps, grain)
-    totals_and_back_is_exact(coarse_steps)
+  if totals.to_increments() returns increments
+      and increments.coarsened(grain) returns coarse_increments {
+    running_totals_and_coarsening_commute(increments, grain)
+    totals_and_back_is_exact(coarse_increments)
   }
 }
 

@@ -42,50 +42,52 @@ pub proof fn partial_amounts_change_no_estimate<T: Amount>(
 // Increments that were made from running totals convert back to them, so this covers converting in
 // either direction.
 pub proof fn both_forms_give_the_same_forecast<T: Amount>(
-  steps: Triangle<T>,
+  increments: Triangle<T>,
   window: Int?,
   own: [OwnFactor],
   origin: Period,
   age: Size,
 ) {
-  require is_whole<T>() and steps.form is :increments and origin.grain == steps.first.grain
+  require is_whole<T>()
+    and increments.form is :increments
+    and origin.grain == increments.first.grain
 
-  claim if steps.to_running_totals() returns totals
-      and steps.forecast(window, own) returns of_steps
+  claim if increments.to_running_totals() returns totals
+      and increments.forecast(window, own) returns of_increments
       and totals.forecast(window, own) returns of_totals {
-    have_same_factors(of_steps, of_totals)
-      and adds_up(of_steps, of_totals, origin, age)
+    have_same_factors(of_increments, of_totals)
+      and adds_up(of_increments, of_totals, origin, age)
       and if of_totals.to_come(origin) returns to_come {
-        identical(of_steps.to_come(origin), to_come)
+        identical(of_increments.to_come(origin), to_come)
       }
   }
 
-  if steps.to_running_totals() returns totals
-      and steps.forecast(window, own) returns of_steps
+  if increments.to_running_totals() returns totals
+      and increments.forecast(window, own) returns of_increments
       and totals.forecast(window, own) returns of_totals {
-    triangles.extensions_agree(of_steps, of_totals, totals)
+    triangles.extensions_agree(of_increments, of_totals, totals)
     triangles.totals_begin_as_observed(of_totals, totals)
-    prove of_totals.is_totals_of(of_steps)
-    increments_add_up(of_steps, of_totals, origin, age)
+    prove of_totals.is_totals_of(of_increments)
+    increments_add_up(of_increments, of_totals, origin, age)
   }
 }
 
 // Whether a cell is of the same kind in both forecasts, and the increments up to it make its total.
 spec fn adds_up<T: Amount>(
-  steps: Forecast<T>,
+  increments: Forecast<T>,
   totals: Forecast<T>,
   origin: Period,
   age: Size,
 ) -> Bool {
-  steps.at_origin_age(origin, age) returns step
+  increments.at_origin_age(origin, age) returns increment
     and totals.at_origin_age(origin, age) returns cell
     and match cell {
       :observed(total) =>
-        step is :observed(_) and total.exact_units() == row_sum(steps, origin, age)
+        increment is :observed(_) and total.exact_units() == row_sum(increments, origin, age)
       :estimated(total) =>
-        step is :estimated(_) and total.exact_units() == row_sum(steps, origin, age)
-      :unknown => step is :unknown
-      :outside => step is :outside
+        increment is :estimated(_) and total.exact_units() == row_sum(increments, origin, age)
+      :unknown => increment is :unknown
+      :outside => increment is :outside
     }
 }
 
@@ -94,25 +96,28 @@ spec fn row_sum<T: Amount>(forecast: Forecast<T>, origin: Period, age: Size) -> 
   decreases age
 
   before = if age == 0 { 0 } else { row_sum(forecast, origin, age - 1) }
-  if forecast.at_origin_age(origin, age) returns cell and cell.value_or_estimate() is some(step) {
-    before + step.exact_units()
+  if forecast.at_origin_age(origin, age) returns cell
+      and cell.value_or_estimate() is some(increment) {
+    before + increment.exact_units()
   } else {
     before
   }
 }
 
 proof fn increments_add_up<T: Amount>(
-  steps: Forecast<T>,
+  increments: Forecast<T>,
   totals: Forecast<T>,
   origin: Period,
   age: Size,
 ) {
-  require T.is_exact and totals.is_totals_of(steps) and steps.at_origin_age(origin, age) returns _
+  require T.is_exact
+    and totals.is_totals_of(increments)
+    and increments.at_origin_age(origin, age) returns _
   decreases age
 
-  claim adds_up(steps, totals, origin, age)
+  claim adds_up(increments, totals, origin, age)
 
-  if age > 0 { increments_add_up(steps, totals, origin, age - 1) }
+  if age > 0 { increments_add_up(increments, totals, origin, age - 1) }
 }
 
 spec fn have_same_factors<T: Amount>(a: Forecast<T>, b: Forecast<T>) -> Bool {

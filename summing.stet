@@ -48,23 +48,11 @@ fn Triangle.amount_in(self, origins: Span, calendars: Span) -> T fails Overflow 
   sum.total() else fail Overflow {}
 }
 
-// Whether every amount is within 10^16 units of zero. A year's cell has at most 144 parts, and that
-// many of them fit in an Int.
-pub spec fn Triangle.has_modest_amounts(self) -> Bool {
-  every diagonal in @diagonals {
-    every value in diagonal { is_at_most(value.exact_units(), 1) }
-  }
-}
-
+// Whether no amount is more than `limit` units from zero.
 pub spec fn Triangle.has_amounts_within(self, limit: Int) -> Bool {
   every diagonal in @diagonals {
     every value in diagonal { -limit <= value.exact_units() <= limit }
   }
-}
-
-// Whether a sum is no further from zero than `count` modest amounts can be.
-spec fn is_at_most(units: Int, count: Int) -> Bool {
-  -count * 10_000_000_000_000_000 <= units <= count * 10_000_000_000_000_000
 }
 
 // The exact grand total, however large it is.

@@ -11,7 +11,7 @@ pub fn Forecast.to_come(self, origin: Period) -> T? fails WrongGrain | Overflow 
 
   claim never panics
   claim (fails WrongGrain) == (origin.grain != @triangle.first.grain)
-  claim if succeeds { (result is not none) == @has_final_total(offset) }
+  claim if succeeds { (result is not none) == @has_amount_to_come(offset) }
   claim if T.is_exact and succeeds and result is some(known) {
     known.exact_units() == @units_to_come(offset)
   }
@@ -56,7 +56,7 @@ fn Forecast.amount_to_come(self, origin: Int) -> T? fails Overflow {
 }
 
 // Whether a group has a total at the final age, and no other has been recorded since.
-pub spec fn Forecast.has_final_total(self, origin: Int) -> Bool {
+pub spec fn Forecast.has_amount_to_come(self, origin: Int) -> Bool {
   0 <= origin < @totals.size
     and @final_age() < @totals[origin].size
     and if origin + @final_age() < @triangle.size() - 1 {
@@ -66,7 +66,7 @@ pub spec fn Forecast.has_final_total(self, origin: Int) -> Bool {
 
 // A group's exact amount to come. Sums count nothing for one that's unknown.
 pub spec fn Forecast.units_to_come(self, origin: Int) -> Int {
-  if not @has_final_total(origin) { return 0 }
+  if not @has_amount_to_come(origin) { return 0 }
   @totals[origin][@final_age()].exact_units() - @recorded[origin].exact_units()
 }
 
@@ -84,5 +84,9 @@ pub spec fn Forecast.left_out_before(self, origin: Int) -> [Period] {
 
   if origin <= 0 { return [] }
   earlier = @left_out_before(origin - 1)
-  if @has_final_total(origin - 1) { earlier } else { earlier + [@triangle.period_at(origin - 1)] }
+  if @has_amount_to_come(origin - 1) {
+    earlier
+  } else {
+    earlier + [@triangle.period_at(origin - 1)]
+  }
 }

@@ -7,7 +7,7 @@ internal proof fn totals_add_up<T: Amount>(
   later: Triangle<T>,
   both: Triangle<T>,
 ) {
-  require T.is_exact and both.is_sum_of(earlier, later)
+  require T.is_exact and both.is_combination_of(earlier, later)
 
   claim both.total_units() == earlier.total_units() + later.total_units()
 
@@ -23,7 +23,7 @@ proof fn blocks_add_up<T: Amount>(
   both: Triangle<T>,
   until: Int,
 ) {
-  require T.is_exact and both.is_sum_of(earlier, later) and 0 <= until <= both.size()
+  require T.is_exact and both.is_combination_of(earlier, later) and 0 <= until <= both.size()
   decreases until
 
   spec shift = later.first.number - earlier.first.number
@@ -45,7 +45,10 @@ proof fn strips_add_up<T: Amount>(
   to: Int,
   calendar: Int,
 ) {
-  require T.is_exact and both.is_sum_of(earlier, later) and 0 <= calendar < both.size() and to >= 0
+  require T.is_exact
+    and both.is_combination_of(earlier, later)
+    and 0 <= calendar < both.size()
+    and to >= 0
   decreases to
 
   spec shift = later.first.number - earlier.first.number

@@ -54,9 +54,9 @@ internal proof fn extensions_agree<T: Amount>(a: Forecast<T>, b: Forecast<T>, to
 }
 
 // Whether these are forecasts of a triangle's running totals and of its increments.
-internal spec fn Forecast.is_totals_of(self, steps: Forecast<T>) -> Bool {
-  @triangle.is_totals_of(steps.triangle)
-    and identical(@totals, steps.totals)
+internal spec fn Forecast.is_totals_of(self, increments: Forecast<T>) -> Bool {
+  @triangle.is_totals_of(increments.triangle)
+    and identical(@totals, increments.totals)
     and @begins_with(@triangle)
 }
 

@@ -3,7 +3,7 @@
 part of triangles
 
 proof fn totals_agree<T: Amount>(fine: Triangle<T>, coarse: Triangle<T>) {
-  require coarse.form == fine.form and coarse.is_summed_from(fine)
+  require coarse.form == fine.form and coarse.has_coarse_amounts_of(fine)
   require fine.periods_before(coarse.first, 0) == 0
   require fine.periods_before(coarse.first, coarse.size()) == fine.size()
   require if coarse.size() > 0 {
@@ -21,7 +21,9 @@ proof fn totals_agree<T: Amount>(fine: Triangle<T>, coarse: Triangle<T>) {
 
 // The first `count` coarse diagonals of increments add up to the fine ones that they cover.
 proof fn bands_agree<T: Amount>(fine: Triangle<T>, coarse: Triangle<T>, count: Int) {
-  require fine.form is :increments and coarse.is_summed_from(fine) and 0 <= count <= coarse.size()
+  require fine.form is :increments
+    and coarse.has_coarse_amounts_of(fine)
+    and 0 <= count <= coarse.size()
   require fine.periods_before(coarse.first, 0) == 0
   decreases count
 
@@ -41,7 +43,7 @@ proof fn bands_agree<T: Amount>(fine: Triangle<T>, coarse: Triangle<T>, count: I
 
 // The first `count` cells of a coarse diagonal add up to the fine origins that they cover.
 proof fn cells_agree<T: Amount>(fine: Triangle<T>, coarse: Triangle<T>, count: Int, calendar: Int) {
-  require coarse.is_summed_from(fine)
+  require coarse.has_coarse_amounts_of(fine)
     and 0 <= calendar < coarse.size()
     and 0 <= count <= calendar + 1
   require fine.periods_before(coarse.first, 0) == 0

@@ -93,11 +93,11 @@ proof fn part_is_within_magnitude<T: Amount>(
 proof fn modest_part_fits<T: Amount>(triangle: Triangle<T>, origins: Span, calendars: Span) {
   require origins.to - origins.from <= 12 and calendars.to - calendars.from <= 12
 
-  claim if triangle.has_modest_amounts() {
+  claim if triangle.has_amounts_within(modest_units) {
     amount.fits(triangle.units_in(origins.from, origins.to, calendars.from, calendars.to))
   }
 
-  if triangle.has_modest_amounts() {
+  if triangle.has_amounts_within(modest_units) {
     modest_block_is_bounded(triangle, origins, calendars.from, calendars.to)
   }
 }
@@ -108,10 +108,14 @@ proof fn modest_block_is_bounded<T: Amount>(
   since: Int,
   until: Int,
 ) {
-  require triangle.has_modest_amounts() and origins.to - origins.from <= 12 and since <= until
+  require triangle.has_amounts_within(modest_units)
+    and origins.to - origins.from <= 12
+    and since <= until
   decreases until - since
 
-  claim is_at_most(triangle.block_sum(origins.from, origins.to, since, until), 12 * (until - since))
+  spec limit = 12 * (until - since) * modest_units
+
+  claim -limit <= triangle.block_sum(origins.from, origins.to, since, until) <= limit
 
   if until > since { modest_block_is_bounded(triangle, origins, since, until - 1) }
 }

@@ -10,14 +10,14 @@ test "groups of floats that cancel each other have no factor" {
 }
 
 test "a payment of floats that's recovered in full has no factor, in either form" {
-  steps = built<F64>("2023", :increments, [
+  increments = built<F64>("2023", :increments, [
     [100.1],
     [200.2, 100.0],
     [-300.3, 100.0, 100.0],
     [4.0, 100.0, 100.0, 50.0],
   ])
 
-  forecast = each(steps, steps.to_running_totals()).forecast()
+  forecast = each(increments, increments.to_running_totals()).forecast()
   expect [0, 1, 2].map(age => forecast.factor(age) is not none) == [true, true, false]
   expect summary(forecast) == "0 + ? + ? + ? = 0 without [2024, 2025, 2026]"
 }

@@ -99,8 +99,8 @@ test "an estimated increment that's too large is refused, though its totals fit"
 }
 
 test "an observed increment of floats isn't rounded by way of its total" {
-  steps = built<F64>("2023", :increments, [[1e16], [1.0, 2.0]])
-  expect steps.forecast().at_origin_age(period("2023"), 1) == :observed(1.0)
+  increments = built<F64>("2023", :increments, [[1e16], [1.0, 2.0]])
+  expect increments.forecast().at_origin_age(period("2023"), 1) == :observed(1.0)
 }
 
 test "a forecast can run past the end of the calendar" {

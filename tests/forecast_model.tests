@@ -1,4 +1,4 @@
-// Compares a forecast with a slow model of the ticket's words. The model reads a triangle's cells
+// Compares a forecast with a slow model of README.md's words. The model reads a triangle's cells
 // as a user would, works each answer out from scratch, and keeps its fractions exact.
 import triangles { Amount, BadChoice, Cell, Forecast, Form, Grain, OwnFactor, Period, Triangle }
 import ./helpers { Usd, after, built, built_by }
@@ -78,7 +78,7 @@ trait Modeled: Amount {
   is_estimate_of(self, exact: Fraction) -> Bool uses nothing
 }
 
-// The ticket asks only for float precision, so an exact half may fall to either side. The halves
+// An estimate is worked out in floats, so an exact half may fall to either side. The halves
 // that floats do hold are tested in estimates.tests.
 fn is_nearest(units: Int, exact: Fraction) -> Bool {
   2 * (exact.below * units - exact.above).abs() <= exact.below.abs()
@@ -139,16 +139,20 @@ fn expect_same_to_come<T: Modeled>(forecast: Forecast<T>, totals: Forecast<T>, m
   expect forecast.sum_to_come().left_out == left_out
 }
 
-fn expect_differences<T: Modeled>(forecast: Forecast<T>, totals: Forecast<T>, steps: Triangle<T>) {
+fn expect_differences<T: Modeled>(
+  forecast: Forecast<T>,
+  totals: Forecast<T>,
+  increments: Triangle<T>,
+) {
   for origin in totals.origins() {
     row = totals.row(origin)
     for age, entry in forecast.row(origin) {
       match row[age].cell {
-        :observed(_) => expect entry.cell is :observed(step)
-          and steps.at_origin_age(origin, age) == :observed(step)
-        :estimated(total) => expect entry.cell is :estimated(step)
+        :observed(_) => expect entry.cell is :observed(increment)
+          and increments.at_origin_age(origin, age) == :observed(increment)
+        :estimated(total) => expect entry.cell is :estimated(increment)
           and row[age - 1].cell.value_or_estimate() is some(before)
-          and total.minus(before) == step
+          and total.minus(before) == increment
         :unknown | :outside => expect entry.cell == row[age].cell
       }
     }

@@ -40,9 +40,9 @@ test "coarsening keeps a grand total that fits, though it changes the order of t
 
 test "converting keeps a grand total that fits, though it changes the order of the amounts" {
   most = Int.max_value()
-  steps = built<Int>("2026-01", :increments, [[most], [0, 0], [0, 0, -1], [0, 1, 0, 0]])
-  expect steps.grand_total() == most
-  expect steps.to_running_totals().grand_total() == most
+  increments = built<Int>("2026-01", :increments, [[most], [0, 0], [0, 0, -1], [0, 1, 0, 0]])
+  expect increments.grand_total() == most
+  expect increments.to_running_totals().grand_total() == most
 }
 
 test "a grand total of floats is never infinite" {

@@ -22,8 +22,8 @@ test "what a partial cell has recorded is no longer to come" {
 }
 
 test "a group that has moved since the final age is left out, in either form" {
-  steps = uniform<Int>("2026-01", 23, 10).coarsened(:year)
-  paid = each(steps, steps.to_running_totals())
+  increments = uniform<Int>("2026-01", 23, 10).coarsened(:year)
+  paid = each(increments, increments.to_running_totals())
   expect rows_of(paid.forecast()) == "780 / ?"
   expect summary(paid.forecast()) == "? + ? = 0 without [2026, 2027]"
 }
@@ -42,8 +42,9 @@ test "a partial cell past the final age leaves 0 to come only if the total is wh
     ([0, -1, 0, 10], "? + ? = 0 without [2026-Q1, 2026-Q2]"),
   )
 
-  steps = built<Int>("2026-01", :increments, [[10], [0, 10], [0, 0, 10], april]).coarsened(:quarter)
-  expect summary(each(steps, steps.to_running_totals()).forecast()) == expected
+  increments =
+    built<Int>("2026-01", :increments, [[10], [0, 10], [0, 0, 10], april]).coarsened(:quarter)
+  expect summary(each(increments, increments.to_running_totals()).forecast()) == expected
 }
 
 test "quarters that are rebuilt from their amounts lose their partial marks" {

@@ -32,8 +32,8 @@ test "own factors go on from the final age of the other groups" {
 test "a year of zeros doesn't hide a group that has moved since the final age" {
   months =
     built_by<Int>("2025-01", :increments, 35, (origin, _) => if origin < 12 { 0 } else { 10 })
-  steps = months.coarsened(:year)
-  forecast = each(steps, steps.to_running_totals()).forecast()
+  increments = months.coarsened(:year)
+  forecast = each(increments, increments.to_running_totals()).forecast()
   expect rows_of(forecast) == "0 / 780 / ?"
   expect summary(forecast) == "0 + ? + ? = 0 without [2026, 2027]"
 }
