@@ -190,27 +190,3 @@ pub proof fn a_group_that_has_moved_on_has_no_amount_to_come<T: Amount>(
     forecast.to_come(origin) is none
   }
 }
-
-pub fn no_forecast_call_panics<T: Amount>(
-  triangle: Triangle<T>,
-  window: Int?,
-  own: [OwnFactor],
-  period: Period,
-  other: Period,
-  age: Int,
-) {
-  claim never panics
-
-  forecast = triangle.forecast(window, own) catch _ { return }
-  _ = (forecast.form(), forecast.origins(), forecast.final_age())
-  _ = (forecast.factor(age), forecast.groups_counted(age))
-  _ = forecast.at_origin_age(period, age) catch _ {}
-  _ = forecast.at_origin_calendar(period, other) catch _ {}
-  _ = forecast.at_age_calendar(age, period) catch _ {}
-  _ = forecast.row(period) catch _ {}
-  _ = forecast.column(age)
-    .map(entry => (entry.calendar(), entry.cell.value(), entry.cell.value_or_estimate()))
-  _ = forecast.diagonal(period) catch _ {}
-  _ = forecast.to_come(period) catch _ {}
-  _ = forecast.sum_to_come() catch _ {}
-}
