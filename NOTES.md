@@ -29,20 +29,14 @@ There are none.
 
 ## Other rules
 ### Triangles
-- If nothing began in January, start the months there anyway, with zeros, so that the first coarse
-  row is whole.
-- An unfinished period can't be added, since it would read as observed. Add its months, and coarsen.
-- Periods are calendar months, quarters and years. There are no weeks, terms or fiscal years.
-- Amounts may be negative, so a running total may fall.
-- To correct a diagonal, trim the triangle to the period before, and add the rest again. If the
-  latest is partial, correct the finer triangle and coarsen it again, or it would lose its mark.
-- Trimming never splits a diagonal. Quarters trimmed to 15 May end with the first quarter, so trim
-  the months and then coarsen to get a partial second one.
-- A cell with a negative age, or an origin before the first, is `:outside` and not future.
+- Trimming keeps the form and the first period, and never splits a diagonal. Quarters trimmed to
+  15 May end with the first quarter, so trim the months and then coarsen to get a partial second.
 - If a diagonal has several floats that aren't finite, its refusal names the oldest one's origin.
 - The grand total of an empty triangle is 0.
 
 ### Combining
+- Combining refuses different grains first, then different forms, then a triangle that's behind the
+  other, and last a cell that's too large.
 - To combine many triangles, start from one of them. A new, empty one would be behind.
 - Two triangles may stop in different months of their latest quarter or year. No diagonal can follow
   while any cell there is unfinished, and trimming keeps that diagonal only once the later of those
