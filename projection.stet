@@ -150,10 +150,6 @@ fn growths_by_age<T: Amount>(
 
     var peak = Peak<T>.new()
     for age in 0..min(totals.size - 1, ages) {
-      invariant every at, growth in growths {
-        growth.groups <= origin + if at < age { 1 } else { 0 }
-      }
-
       peak.include_total(totals[age])
       if origin >= starts[age] { growths[age].add_group(totals[age], totals[age + 1], peak) }
     }

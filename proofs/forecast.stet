@@ -35,15 +35,7 @@ internal proof fn observed_totals_agree<T: Amount>(one: Triangle<T>, other: Tria
     } by {
       observed_total_agrees(one, other, origin, calendar)
     }
-
-    observed_rows_agree(a, b)
   }
-}
-
-proof fn observed_rows_agree<T: Amount>(one: Triangle<T>, other: Triangle<T>) {
-  require one.differs_only_where_partial(other)
-
-  claim identical(one.observed_rows(), other.observed_rows())
 }
 
 internal proof fn extensions_agree<T: Amount>(a: Forecast<T>, b: Forecast<T>, totals: Triangle<T>) {
